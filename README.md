@@ -1,0 +1,3 @@
+# Nightly Indexing Reports
+
+Indexes a queue of powder diffraction patterns, and emails each submitter their best cells.

@@ -1,0 +1,57 @@
+// The observed lines of a powder pattern.
+
+// In ångströms. The range covers electrons, X-rays and cold neutrons.
+pub type Wavelength = F64 where 0.01 <= it <= 100.0
+
+// In degrees.
+pub type TwoTheta = F64 where 0.0 < it < 180.0
+
+// `q` is 1/d², in 1/Å². `q_per_degree` is how fast it grows with 2θ at this line.
+pub data Line { two_theta: TwoTheta, q: F64, q_per_degree: F64 }
+
+pub fn Line.new(wavelength: Wavelength, two_theta: TwoTheta) -> Line {
+  inverse_d = 2.0 * (two_theta / 2.0).to_radians().sin() / wavelength
+  q_per_radian = 2.0 * two_theta.to_radians().sin() / (wavelength * wavelength)
+  Line { two_theta, q: inverse_d * inverse_d, q_per_degree: q_per_radian.to_radians() }
+}
+
+pub fn Line.d_spacing(self) -> F64 { 1.0 / @q.sqrt() }
+
+// Returns whether a calculated line at `q` is within `tolerance` degrees of this one.
+pub fn Line.is_near(self, q: F64, tolerance: F64) -> Bool {
+  (q - @q).abs() <= tolerance * @q_per_degree
+}
+
+pub type Pattern { pub readonly wavelength: Wavelength, pub readonly lines: List<Line> }
+  // The lines are in order of angle, and no two are the same.
+  claim every j in 0..@lines.size {
+    every i in 0..j { @lines[i].two_theta < @lines[j].two_theta }
+  }
+
+// The positions may come in any order. One that's repeated is a single line.
+pub fn Pattern.new(wavelength: Wavelength, positions: [TwoTheta]) -> Pattern {
+  var lines = List<Line>()
+  for position in positions.sorted_by(angle => angle) {
+    if lines.last() is some(previous) and previous.two_theta >= position { continue }
+    lines.push(Line.new(wavelength, position))
+  }
+
+  Pattern { wavelength, lines }
+}
+
+test "silicon's first line has its known spacing" {
+  expect Line.new(1.5406, 28.442).d_spacing().is_near(3.1356, 0.0001)
+}
+
+test "the tolerance is in degrees, at any angle" {
+  angle = each(10.0, 90.0, 150.0)
+  side = each(-1.0, 1.0)
+  line = Line.new(1.5406, angle)
+  expect line.is_near(Line.new(1.5406, angle + side * 0.029).q, 0.03)
+  expect not line.is_near(Line.new(1.5406, angle + side * 0.031).q, 0.03)
+}
+
+test "positions are sorted, and a repeat is one line" {
+  pattern = Pattern.new(1.5406, [30.0, 10.0, 30.0, 20.0])
+  expect pattern.lines.map(line => line.two_theta) == [10.0, 20.0, 30.0]
+}

@@ -1,0 +1,48 @@
+fn submitter_of(text: Str) -> Text { Sample.read("s", text).submitter.as_str() }
+
+fn positions_in(body: Str) -> List<TwoTheta> {
+  Sample.read("s", "submitter: ann@lab.example\n{body}").pattern().lines.map(line => line.two_theta)
+}
+
+test "a file gives its submitter, wavelength and lines" {
+  sample = Sample.read(
+    "si",
+    "\u{feff}Submitter: ann@lab.example # me\r\n\r\nwavelength: 1.54 # Cu\r\n47.3\r\n 28.4 # big",
+  )
+
+  expect sample.submitter.as_str() == "ann@lab.example"
+  expect sample.pattern().wavelength == 1.54
+  expect sample.pattern().lines.map(line => line.two_theta) == [28.4, 47.3]
+}
+
+test "a comment in Latin-1 is harmless" {
+  sample = Sample.read("s", concat(["submitter: a@b.example\nwavelength: 1 # ", [0xc5], "\n20"]))
+  expect sample.pattern().lines.size == 1
+}
+
+test "only an address's domain is the same in any case" {
+  expect submitter_of("submitter: Ann@LAB.example") == "Ann@lab.example"
+  expect submitter_of("submitter: a@b.example\nsubmitter: a@B.example") == "a@b.example"
+  expect submitter_of("submitter: a#1@b.example") == "a#1@b.example"
+}
+
+test "a file without exactly one submitter belongs to nobody" {
+  expect submitter_of(each("", "20.5", "# submitter: a@b.example")) fails Unowned.no_submitter
+  expect submitter_of(
+    "submitter: {each("", "ann", "a@b.example, c@b.example", "<a@b.example>")}"
+  ) fails Unowned.bad_address
+  expect submitter_of("submitter: a@b.example\nsubmitter: c@b.example") fails Unowned.two_submitters
+}
+
+test "a wavelength is given once, and is in range" {
+  expect positions_in("20") fails Mistake.no_wavelength
+  expect positions_in("wavelength: 1\nwavelength: 2") fails Mistake.second_wavelength(3)
+  expect positions_in(
+    "wavelength: {each("", "0", "-1", "101", "nan", "Cu")}"
+  ) fails Mistake.bad_wavelength(2)
+}
+
+test "a position is one number between 0 and 180" {
+  bad = each("0", "180", "-5", "nan", "inf", "1e999", "20,5", "20.5 100", "unit: d")
+  expect positions_in("wavelength: 1\n10\n{bad}") fails Mistake.bad_position(4)
+}
