@@ -1,0 +1,86 @@
+// Crystals for the tests. Their lines come from the textbook formulas, by trying every signed
+// index, and not from the code that's being tested.
+import ./cell { Cell }
+import ./form { Form }
+import ./lattice { Lattice }
+import ./pattern { Pattern, TwoTheta }
+
+pub const copper = 1.5406
+
+pub data Crystal { lattice: Lattice, a: F64, b: F64, c: F64 }
+
+// An edge from 4 to 12 Å, in thousandths.
+pub type Edge = Int where 4000 <= it <= 12_000
+
+// Leaves out the edges that the lattice's symmetry fixes.
+pub fn Crystal.new(lattice: Lattice, a: Edge, b: Edge, c: Edge) -> Crystal {
+  Crystal {
+    lattice,
+    a: F64(a) / 1000.0,
+    b: F64(if lattice.system is :orthorhombic { b } else { a }) / 1000.0,
+    c: F64(if lattice.system is :cubic { a } else { c }) / 1000.0,
+  }
+}
+
+pub fn Crystal.cell(self) -> Cell {
+  var form = Form { hh: 1.0 / (@a * @a), kk: 1.0 / (@b * @b), ll: 1.0 / (@c * @c) }
+  if @lattice.system is :hexagonal {
+    term = form.hh * 4.0 / 3.0
+    form = Form { hh: term, kk: term, hk: term, ll: form.ll }
+  }
+
+  Cell.new(@lattice, form, 100.0) else panic("a test's crystal is a real cell")
+}
+
+fn Crystal.has_line(self, h: Int, k: Int, l: Int) -> Bool {
+  match @lattice.title.cut(' ').1 else "" {
+    "C" => (h + k) % 2 == 0
+    "I" => (h + k + l) % 2 == 0
+    "F" => (h + k) % 2 == 0 and (h + l) % 2 == 0
+    "R" => (k + l - h) % 3 == 0
+    else => true
+  }
+}
+
+fn Crystal.q(self, h: Int, k: Int, l: Int) -> F64 {
+  along_c = F64(l * l) / (@c * @c)
+  if @lattice.system is :hexagonal {
+    return 4.0 * F64(h * h + h * k + k * k) / (3.0 * @a * @a) + along_c
+  }
+
+  F64(h * h) / (@a * @a) + F64(k * k) / (@b * @b) + along_c
+}
+
+// Returns each different Q up to `limit`, in order.
+pub fn Crystal.q_values(self, limit: F64) -> List<F64> {
+  [most_h, most_k, most_l] =
+    [@a, @b, @c].map(edge => (edge * limit.sqrt()).to_int_clamped() + 1) else panic("three edges")
+  var all = List<F64>()
+  for h in -most_h..=most_h {
+    for k in -most_k..=most_k {
+      for l in 0..=most_l {
+        q = @q(h, k, l)
+        if 0.0 < q <= limit and @has_line(h, k, l) { all.push(q) }
+      }
+    }
+  }
+
+  var different = List<F64>()
+  for q in all.sorted_by(q => q) {
+    if q > (different.last() else 0.0) + 1e-12 { different.push(q) }
+  }
+
+  different
+}
+
+pub fn two_theta(q: F64) -> TwoTheta { 2.0 * (copper * q.sqrt() / 2.0).asin().to_degrees() }
+
+// Returns the first `count` peaks, each moved by up to `error` degrees in a fixed, uneven way.
+pub fn Crystal.positions(self, count: Size, error: F64) -> List<TwoTheta> {
+  values = @q_values(1.6).first_items(count)
+  List.filled_by(values.size, i => two_theta(values[i]) + error * F64((i * 7 + 3) % 11 - 5) / 5.0)
+}
+
+pub fn Crystal.pattern(self, count: Size, error: F64) -> Pattern {
+  Pattern.new(copper, @positions(count, error))
+}
