@@ -1,0 +1,36 @@
+import ./crystals { Crystal, copper }
+import ./lattice { Lattice }
+import ./pattern { Pattern }
+
+const criteria = Criteria { tolerance: 0.03, max_edge: 30.0 }
+
+test "a rough cell refines to the true one, in every lattice" {
+  lattice = each(Lattice.all)
+  crystal = Crystal.new(lattice, 6130, 7410, 9270)
+  rough = Crystal.new(lattice, 6133, 7407, 9274).cell()
+  cell = refine(rough, crystal.pattern(25, 0.0).lines, criteria) else panic("it refines")
+  for axis in 0..3 {
+    expect cell.edges()[axis].is_near(crystal.cell().edges()[axis], 1e-9)
+  }
+}
+
+test "even the last line pulls on the cell" {
+  crystal = Crystal.new(:cubic_p, 8000, 8000, 8000)
+  var positions = crystal.positions(45, 0.0)
+  positions[44] += 0.02
+  lines = Pattern.new(copper, positions).lines
+  expect refine(crystal.cell(), lines, criteria) is some(cell) and cell.edges()[0] < 7.99999
+}
+
+test "an impurity is left unindexed, and doesn't move the cell" {
+  crystal = Crystal.new(:cubic_p, 8000, 8000, 8000)
+  lines = Pattern.new(copper, crystal.positions(12, 0.0) + [11.2]).lines
+  cell = refine(crystal.cell(), lines, criteria) else panic("it refines")
+  expect cell.edges()[0].is_near(8.0, 1e-9)
+  expect lines.filter(line => not indexes(cell, line, 0.03)).map(line => line.two_theta) == [11.2]
+}
+
+test "a cell that matches no line is dropped" {
+  cell = Crystal.new(:cubic_p, 8000, 8000, 8000).cell()
+  expect refine(cell, Pattern.new(copper, [5.0, 6.0, 7.0]).lines, criteria) is none
+}
