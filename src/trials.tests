@@ -1,0 +1,33 @@
+import ./crystals { Crystal, copper }
+
+const criteria = Criteria { tolerance: 0.03, max_edge: 30.0 }
+
+fn trial_cells(lattice: Lattice, pattern: Pattern, max_index: Size) -> List<Cell> {
+  var cells = List<Cell>()
+  for triple in triples(pattern, 3) {
+    each_trial(lattice, triple, max_index, criteria, cell => cells.push(cell))
+  }
+
+  cells
+}
+
+test "triples are every choice of three low lines, once each" {
+  pattern = Pattern.new(copper, [40.0, 10.0, 50.0, 20.0, 30.0, 20.0])
+  expect triples(pattern, 4).map(triple => triple.lines.map(line => line.two_theta))
+    == [[10.0, 20.0, 30.0], [10.0, 20.0, 40.0], [10.0, 30.0, 40.0], [20.0, 30.0, 40.0]]
+  expect triples(pattern, 7).size == 10
+  expect triples(Pattern.new(copper, [10.0, 10.0, 20.0]), 7).is_empty()
+}
+
+test "the bound itself is tried, and nothing above it" {
+  // These are silicon's 111, 220 and 311.
+  silicon = Pattern.new(copper, [28.442, 47.303, 56.122])
+  expect trial_cells(:cubic_f, silicon, 3).map(cell => cell.edges()[0].to_fixed(3)).has("5.431")
+  expect trial_cells(:cubic_f, silicon, 2).is_empty()
+}
+
+test "an orthorhombic cell comes up once, and not once for each order of its axes" {
+  crystal = Crystal.new(:orthorhombic_p, 7000, 6000, 8000)
+  cells = trial_cells(:orthorhombic_p, crystal.pattern(3, 0.0), 1)
+  expect cells.count(cell => cell.is_same_as(crystal.cell())) == 1
+}
