@@ -1,0 +1,45 @@
+// Indexes one pattern: forms every trial cell, refines each, and keeps the best.
+import parallel
+import ./lattice { Lattice }
+import ./pattern { Line, Pattern }
+import ./ranking { Candidate }
+import ./refine { Criteria }
+import ./trials { Triple }
+
+pub data Settings { max_index: Size, low_lines: Size, cell_count: Size, criteria: Criteria }
+
+// `unexplained` has the lines that none of `cells` indexes.
+pub data Indexing { pattern: Pattern, cells: List<Candidate>, unexplained: List<Line> }
+
+// A triple can give millions of cells, so the losers are dropped after each batch of this many.
+const batch_size = 1000
+
+fn best_from_triple(triple: Triple, pattern: Pattern, settings: Settings) -> List<Candidate> {
+  criteria = settings.criteria
+  var found = List<Candidate>()
+  for lattice in Lattice.all {
+    trials.each_trial(lattice, triple, settings.max_index, criteria, trial => {
+      cell = refine.refine(trial, pattern.lines, criteria) else return
+      found.push(Candidate.new(cell, pattern, criteria.tolerance))
+      if found.size >= settings.cell_count + batch_size {
+        found = ranking.best(found, settings.cell_count)
+      }
+    })
+  }
+
+  ranking.best(found, settings.cell_count)
+}
+
+pub fn index(pattern: Pattern, settings: Settings) -> Indexing {
+  claim ranking.is_best_first(result.cells)
+
+  triples = trials.triples(pattern, settings.low_lines)
+  found = parallel.map(triples, triple => best_from_triple(triple, pattern, settings))
+  cells = ranking.best(found.flat_map(some_cells => some_cells), settings.cell_count)
+  tolerance = settings.criteria.tolerance
+  unexplained = pattern.lines.filter(line => {
+    not cells.any(candidate => refine.indexes(candidate.cell, line, tolerance))
+  })
+
+  Indexing { pattern, cells, unexplained }
+}
