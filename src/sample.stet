@@ -9,6 +9,10 @@ import ./pattern { Pattern, TwoTheta, Wavelength }
 // A file whose submitter is known, and who can therefore be told about any other mistake in it.
 pub data Sample { name: Text, submitter: smtp.Address, text: Text }
 
+pub fn Sample.is_from(self, address: smtp.Address) -> Bool {
+  @submitter.as_str() == address.as_str()
+}
+
 // Why there's nobody to send a file's results to.
 pub table Unowned | message: Str {
   no_submitter    | "it has no submitter line"
