@@ -1,0 +1,70 @@
+import ./crystals { Crystal, copper }
+import ./pattern { Pattern }
+import ./ranking { Standing }
+import ./refine { Criteria }
+
+const settings = Settings {
+  max_index: 3,
+  low_lines: 7,
+  cell_count: 5,
+  criteria: Criteria { tolerance: 0.03, max_edge: 30.0 },
+}
+
+const quartz = Crystal.new(:hexagonal_p, 4913, 4913, 5405)
+
+fn sample_named(name: Str) -> Sample { Sample.read(name, "submitter: ann@lab.example") }
+
+fn quartz_section(positions: Size, standing: Standing) -> Text {
+  pattern = Pattern.new(copper, quartz.positions(positions, 0.0) + [30.0])
+  indexing = Indexing {
+    pattern,
+    cells: [Candidate { cell: quartz.cell(), standing }],
+    unexplained: [Line.new(copper, 30.0)],
+  }
+
+  section(sample_named("quartz"), :indexed(indexing), settings)
+}
+
+test "a section has the cells, their merit and the unexplained lines" {
+  expect quartz_section(19, :merit(56.78)) == """
+    Sample: quartz
+    20 lines at λ = 1.5406 Å
+      #  lattice         a/Å     b/Å     c/Å  angles/°     V/Å³   M20  missed
+      1  hexagonal P  4.9130  4.9130  5.4050  90 90 120  112.98  56.8       1
+    Cell 1 misses 2θ = 30.000
+    Lines that no cell explains:
+        2θ/°     d/Å
+      30.000  2.9762
+
+
+    """
+}
+
+test "a sample with nineteen lines is told that it has no merit" {
+  text = quartz_section(18, :no_merit(1, 18))
+  expect text.contains("\nNo merit: M20 needs 20 lines, and this sample has 19.\n")
+  expect text.contains("112.98    -       1\n")
+}
+
+test "a sample with no lines is told so" {
+  empty = Indexing { pattern: Pattern.new(copper, []), cells: [], unexplained: [] }
+  expect section(sample_named("s"), :indexed(empty), settings) == """
+    Sample: s
+    0 lines at λ = 1.5406 Å
+    No merit: M20 needs 20 lines, and this sample has 0.
+    No cell was found.
+    Lines that no cell explains: none
+
+
+    """
+}
+
+test "a letter lists each sample once, and a name can't add another" {
+  reports = report.by_submitter([sample_named("a"), sample_named("b\nSample: c")])
+  sender = smtp.Address.parse("xrd@lab.example") else panic("it's valid")
+  mail = compose(reports[0], "2027-03-01", sender, settings, _ => :not_indexed("it's empty"))
+  expect mail.subject == "Indexing report 2027-03-01: 2 samples"
+  expect mail.text.lines().filter(line => line.starts_with("Sample: "))
+    == ["Sample: a", "Sample: b\u{fffd}Sample: c"]
+  expect mail.text.count("Not indexed: it's empty.\n") == 2
+}
