@@ -42,7 +42,7 @@ pub spec fn is_best_first(cells: [Candidate]) -> Bool {
 }
 
 // Returns the best `count` different cells. Many trials refine to nearly the same one.
-pub fn best(candidates: [Candidate], count: Size) -> List<Candidate> {
+pub fn best(candidates: [Candidate], count: Int) -> List<Candidate> {
   claim is_best_first(result)
 
   var kept = List<Candidate>()

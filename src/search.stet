@@ -1,12 +1,12 @@
 // Indexes one pattern: forms every trial cell, refines each, and keeps the best.
-import parallel
+import cores
 import ./lattice { Lattice }
 import ./pattern { Line, Pattern }
 import ./ranking { Candidate }
 import ./refine { Criteria }
 import ./trials { Triple }
 
-pub data Settings { max_index: Size, low_lines: Size, cell_count: Size, criteria: Criteria }
+pub data Settings { max_index: Size, low_lines: Size, cell_count: Int, criteria: Criteria }
 
 // `unexplained` has the lines that none of `cells` indexes.
 pub data Indexing { pattern: Pattern, cells: List<Candidate>, unexplained: List<Line> }
@@ -21,7 +21,7 @@ fn best_from_triple(triple: Triple, pattern: Pattern, settings: Settings) -> Lis
     trials.each_trial(lattice, triple, settings.max_index, criteria, trial => {
       cell = refine.refine(trial, pattern.lines, criteria) else return
       found.push(Candidate.new(cell, pattern, criteria.tolerance))
-      if found.size >= settings.cell_count + batch_size {
+      if found.size - batch_size >= settings.cell_count {
         found = ranking.best(found, settings.cell_count)
       }
     })
@@ -34,7 +34,7 @@ pub fn index(pattern: Pattern, settings: Settings) -> Indexing {
   claim ranking.is_best_first(result.cells)
 
   triples = trials.triples(pattern, settings.low_lines)
-  found = parallel.map(triples, triple => best_from_triple(triple, pattern, settings))
+  found = cores.map(triples, triple => best_from_triple(triple, pattern, settings))
   cells = ranking.best(found.flat_map(some_cells => some_cells), settings.cell_count)
   tolerance = settings.criteria.tolerance
   unexplained = pattern.lines.filter(line => {

@@ -1,0 +1,101 @@
+// One run over the queue.
+import io
+import json
+import printf
+import smtp
+import tasks
+import time
+import xxh
+import ./letter { Outcome }
+import ./queue { Queue, Skipped }
+import ./relay { NotSent, Relay }
+import ./report { Report }
+import ./sample { Sample }
+import ./search
+
+// `time_limit` is the CPU time that one sample may take.
+pub data Lab { relay: Relay, sender: smtp.Address, settings: search.Settings, time_limit: Duration }
+
+// A sample that stopped the run, as a whole scan queued in place of its peaks would, would stop
+// every restart too. So each search runs apart, and under a limit.
+fn analyze(sample: Sample, settings: search.Settings, time_limit: Duration) -> Outcome {
+  pattern = sample.pattern() catch mistake { return :not_indexed(mistake.message()) }
+  limits = tasks.Limits { cpu: :total(time_limit) }
+  indexing = tasks.isolated(limits, f: () => search.index(pattern, settings)) catch stop {
+    return :not_indexed(
+      if stop.reason is :cpu {
+        "searching its {pattern.lines.size} lines took more than {time_limit} of CPU time"
+      } else {
+        "the search was stopped ({stop.reason})"
+      }
+    )
+  }
+
+  :indexed(indexing)
+}
+
+// A report that's sent again has the same id, so that a mail program can tell that it's a repeat.
+fn message_id(night: Str, report: Report) -> Text {
+  contents = json.encode((night, report.samples.map(sample => (sample.name, sample.text))))
+  "indexing-{xxh.xxh64(contents).hex(16)}"
+}
+
+pub fn deliver(lab: Lab, night: Str, report: Report) {
+  // The mail's one recipient submitted every sample in it.
+  claim before smtp.Client.new(_, _, recipients, _) {
+    recipients.size == 1
+      and every sample in report.samples { sample.submitter.as_str() == recipients[0].as_str() }
+  }
+
+  claim if succeeds { Relay.send returned _ }
+
+  mail = letter.compose(report, night, lab.sender, lab.settings, sample => {
+    analyze(sample, lab.settings, lab.time_limit)
+  })
+
+  lab.relay.send(mail, message_id(night, report))
+}
+
+fn warn(message: Str) {
+  io.print_error("nightly-index: {printf.replace_control_chars(message)}")
+}
+
+// Returns whether the report was sent.
+fn send_and_record(lab: Lab, queue: Queue, night: Str, report: Report) -> Bool {
+  // Samples are only crossed off once the relay has accepted their report.
+  claim before Queue.mark_sent(_, _, marked) { deliver(report: marked) returned _ }
+
+  about = "{report.samples.size.with_noun("sample", "samples")} to {report.submitter.as_str()}"
+  deliver(lab, night, report) catch NotSent(problem) {
+    verdict = if problem.may_have_gone { "may not have sent" } else { "didn't send" }
+    warn("{night}: {verdict} {about}, so the next run tries again: {problem.reason}")
+    return false
+  }
+
+  queue.mark_sent(night, report)
+  Console.print("{printf.replace_control_chars(night)}: sent {about}")
+  true
+}
+
+fn warn_of(files: [Skipped]) {
+  for file in files { warn("{file.path} isn't reported: {file.reason}") }
+}
+
+// Reports tonight's samples, and any that earlier runs left. Returns whether none is left now.
+pub fn run(lab: Lab, queue: Queue, date: time.Date) -> Bool {
+  left_waiting = queue.gather(date)
+  warn_of(left_waiting)
+  var is_complete = left_waiting.is_empty()
+  for night in queue.pending_nights() {
+    unreported = queue.unreported(night)
+    warn_of(unreported.skipped)
+    if not unreported.skipped.is_empty() { is_complete = false }
+    for report in report.by_submitter(unreported.samples) {
+      if not send_and_record(lab, queue, night, report) { is_complete = false }
+    }
+
+    queue.archive_if_finished(night)
+  }
+
+  is_complete
+}
