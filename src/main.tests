@@ -1,6 +1,8 @@
 // These tests run the real main on a simulated machine, beside a fake relay.
+import tasks
 import server/scenarios {
-  CommandResult, OutgoingCall, checkpoint, mail_relay_address, read_file, run_command,
+  CommandResult, OutgoingCall, checkpoint, mail_relay_address, move_clock, power_loss, read_file,
+  run_command, set_peer, write_file,
 }
 import ./crystals { Crystal }
 
@@ -78,5 +80,120 @@ test "wrong options and a missing queue end the run with 2" with scenarios {
     }
 
     expect run_command("q --relay a:25 --from nobody").stderr.contains("--from isn't an email")
+  })
+}
+
+// Samples without lines, which make a run cheap enough to repeat many times.
+const small_queue: [(Str, [u8])] = [
+  ("q/a1", "submitter: ann@lab.example"),
+  ("q/b1", "submitter: bo@lab.example"),
+  ("q/a2", "submitter: ann@lab.example"),
+]
+
+fn check_reported(name: Str, samples: [Text]) {
+  mails = mail_to(name)
+  expect not mails.is_empty()
+  for mail in mails {
+    expect samples_in(mail) == samples
+    expect mail.header("message-id") == mails[0].header("message-id")
+  }
+}
+
+test "whatever fails, a restart gives everyone their whole report" with scenarios {
+  with_queue(small_queue, () => {
+    first = simulate(() => run_night())
+    expect run_night().exit_code == 0
+
+    check_reported("ann", ["a1", "a2"])
+    check_reported("bo", ["b1"])
+
+    // A report is only repeated if the first run couldn't confirm it.
+    for name in ["ann", "bo"] {
+      expect mail_to(name).size <= if first.stdout.contains("to {name}@") { 1 } else { 2 }
+    }
+
+    since = checkpoint()
+    power_loss()
+    expect run_night() == CommandResult {}
+    expect since.outgoing_calls("MAIL").is_empty()
+  })
+}
+
+test "two runs at once send each report once" with scenarios {
+  with_queue(small_queue, () => {
+    results = simulate(only: [], () => tasks.map_index(2, _ => run_night()))
+    for result in results {
+      expect result.exit_code == 0
+        or result
+          == CommandResult { exit_code: 2, stderr: "nightly-index: another run has the queue\n" }
+    }
+
+    expect mail_to("ann").map(samples_in) == [["a1", "a2"]]
+    expect mail_to("bo").map(samples_in) == [["b1"]]
+  })
+}
+
+test "a night that the relay missed keeps its own report, even if a name is used again"
+    with scenarios {
+  with_queue(small_queue, () => {
+    _ = mail_relay_address("smtp")
+    set_peer("smtp", :down)
+    expect run_night() == CommandResult {
+      exit_code: 1,
+      stderr: """
+        nightly-index: 2027-03-01: didn't send 2 samples to ann@lab.example, so the next run tries again: connection refused
+        nightly-index: 2027-03-01: didn't send 1 sample to bo@lab.example, so the next run tries again: connection refused
+
+        """,
+    }
+
+    move_clock(24h)
+    write_file("q/a1", "submitter: bo@lab.example")
+    set_peer("smtp", :ok)
+    expect run_night().exit_code == 0
+    expect mail_to("ann").map(samples_in) == [["a1", "a2"]]
+    expect mail_to("bo").map(samples_in) == [["b1"], ["a1"]]
+    expect mail_to("bo")[1].header("subject") == "Indexing report 2027-03-02: 1 sample"
+    expect mail_to("bo")[0].header("message-id") != mail_to("bo")[1].header("message-id")
+  })
+}
+
+test "a file with no submitter holds nobody up, and is reported once it's mended" with scenarios {
+  with_queue(small_queue, () => {
+    write_file("q/a3", "submitter: ann")
+    warning =
+      "nightly-index: pending/2027-03-01/a3 isn't reported: its submitter isn't one email address\n"
+    for _ in 0..2 {
+      result = run_night()
+      expect result.exit_code == 1 and result.stderr == warning
+    }
+
+    write_file("q/pending/2027-03-01/a3", "submitter: ann@lab.example")
+    expect run_night().exit_code == 0
+    expect mail_to("ann").map(samples_in) == [["a1", "a2"], ["a3"]]
+    expect mail_to("bo").size == 1
+  })
+}
+
+type Person = ann | bo | cy
+
+test "each mail lists exactly its recipient's samples" (owners: List<Person>) with scenarios {
+  with_queue([("q/.keep", "")], () => {
+    names = List.filled_by(owners.size, i => "s{i.zero_pad(6)}")
+    for i, owner in owners {
+      write_file("q/{names[i]}", "submitter: {owner.name}@lab.example")
+    }
+
+    expect run_night().exit_code == 0
+
+    for person in Person.all {
+      var theirs = List<Text>()
+      for i, owner in owners {
+        if owner == person { theirs.push(names[i]) }
+      }
+
+      expected: List<List<Text>> = if theirs.is_empty() { [] } else { [theirs] }
+      expect mail_to(person.name).map(samples_in) == expected
+    }
   })
 }

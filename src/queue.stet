@@ -47,8 +47,19 @@ fn Queue.take_entry(self, entry: io.Entry) -> Str? {
   name = entry.name
   if entry.stat.kind is not :file { return "it isn't a plain file" }
   if @folder.is_open_for_writing(name) == true { return "it's still being written" }
-  if @folder.exists("{gathering}/{name}") { return "tonight already has a sample of this name" }
-  @folder.rename(name, "{gathering}/{name}")
+
+  target = "{gathering}/{name}"
+  if not @folder.exists(target) {
+    @folder.rename(name, target)
+    return none
+  }
+
+  if @folder.read(name) != @folder.read(target) {
+    return "tonight already has a sample of this name"
+  }
+
+  // A power cut during a move can leave one sample under both names.
+  @folder.remove(name)
   none
 }
 

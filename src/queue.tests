@@ -54,6 +54,14 @@ test "gathering again replaces nothing, and leaves folders alone" {
     == [Skipped { path: "pending/2027-03-01/ann", reason: "it has no submitter line" }]
 }
 
+test "a sample that a power cut left under both names is taken once" {
+  io.make_folders("q/.gathering")
+  io.copy_file("q/ann", "q/.gathering/ann")
+  queue = Queue.open("q")
+  expect queue.gather(today()).is_empty()
+  expect unreported_names(queue) == ["ann", "bo"] and not io.exists("q/ann")
+}
+
 test "a damaged record isn't taken to mean that nothing was sent" {
   queue = Queue.open("q")
   _ = queue.gather(today())

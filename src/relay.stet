@@ -82,7 +82,7 @@ pub fn parse_sender(text: Str) -> smtp.Address? {
 // Returns only once the relay has accepted the mail. Its sender comes from `parse_sender`, and `id`
 // goes into its Message-ID.
 pub fn Relay.send(self, mail: smtp.Mail, id: Str) {
-  require mail.to.size == 1
+  require mail.to.size == 1, 8 <= id.size <= 60
 
   claim before smtp.Client.new(_, _, recipients, _) {
     recipients.size == 1 and recipients[0].as_str() == mail.to[0].address.as_str()
