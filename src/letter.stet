@@ -98,7 +98,7 @@ fn section(sample: Sample, outcome: Outcome, settings: Settings) -> Text {
 fn footer(settings: Settings) -> Text {
   """
     Cells are ranked by de Wolff's M20, and one below 10 is doubtful. Without
-    a merit, they're ranked by fewest lines missed, and then fewest predicted.
+    a merit, they're ranked by how unlikely their matches are to be luck.
     Monoclinic and triclinic cells aren't searched.
     Trials: the first {settings.low_lines} lines, with indices up to {settings.max_index}.
     Limits: edges up to {settings.criteria.max_edge} Å, lines within {settings.criteria.tolerance}° of 2θ.

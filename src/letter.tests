@@ -41,7 +41,7 @@ test "a section has the cells, their merit and the unexplained lines" {
 }
 
 test "a sample with nineteen lines is told that it has no merit" {
-  text = quartz_section(18, :no_merit(1, 18))
+  text = quartz_section(18, :no_merit(40.0))
   expect text.contains("\nNo merit: M20 needs 20 lines, and this sample has 19.\n")
   expect text.contains("112.98    -       1\n")
 }

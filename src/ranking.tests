@@ -1,4 +1,4 @@
-import ./crystals { Crystal, Edge }
+import ./crystals { Crystal, Edge, copper }
 import ./lattice { Lattice }
 
 fn candidate(edge: Edge, standing: Standing, lattice: Lattice = :cubic_p) -> Candidate {
@@ -20,9 +20,12 @@ test "a tie goes to the higher symmetry" {
   expect best([candidate(5000, :merit(20.0), :tetragonal_p), cube], 1) == [cube]
 }
 
-test "without a merit, indexing more lines beats predicting fewer" {
-  first = candidate(4000, :no_merit(0, 30))
-  second = candidate(5000, :no_merit(0, 31))
-  third = candidate(6000, :no_merit(1, 8))
-  expect best([third, second, first], 3) == [first, second, third]
+test "without a merit, silicon beats a cell that also covers its impurity" {
+  silicon = Crystal.new(:cubic_f, 5431, 5431, 5431)
+  pattern = Pattern.new(copper, silicon.positions(11, 0.005) + [crystals.two_theta(5.0 / 29.496)])
+  right = Candidate.new(silicon.cell(), pattern, 0.03)
+  larger = Candidate.new(Crystal.new(:cubic_p, 5431, 5431, 5431).cell(), pattern, 0.03)
+  unrelated = Candidate.new(Crystal.new(:cubic_f, 4000, 4000, 4000).cell(), pattern, 0.03)
+  expect pattern.lines.all(line => refine.indexes(larger.cell, line, 0.03))
+  expect best([unrelated, larger, right], 3) == [right, larger, unrelated]
 }

@@ -24,7 +24,7 @@ test "a short pattern gets cells, but no merit" {
   crystal = Crystal.new(:tetragonal_p, 4590, 4590, 6100)
   indexing = index(crystal.pattern(19, 0.005), settings(1))
   expect indexing.cells[0].cell.is_same_as(crystal.cell())
-  expect indexing.cells.all(found => found.standing is :no_merit(_, _))
+  expect indexing.cells.all(found => found.standing is :no_merit(_))
 }
 
 test "an impurity is unexplained, even beyond the twentieth line" {

@@ -1,0 +1,126 @@
+#!/usr/bin/env python3
+"""Runs the built program, $PROGRAM, against a small relay on the loopback address."""
+import email
+import email.policy
+import os
+import pathlib
+import shutil
+import socketserver
+import subprocess
+import threading
+
+EXAMPLES = pathlib.Path(__file__).resolve().parent.parent / "examples" / "queue"
+mails = []
+refused = set()
+kill_on_greeting = {}  # The process to kill at the connection after this many mails.
+
+
+class Relay(socketserver.StreamRequestHandler):
+    def reply(self, line):
+        self.wfile.write(line.encode() + b"\r\n")
+
+    def handle(self):
+        if process := kill_on_greeting.pop(len(mails), None):
+            return process.kill()
+        self.reply("220 relay")
+        recipients = []
+        for line in self.rfile:
+            if line.startswith(b"QUIT"):
+                return
+            if line.startswith(b"RCPT"):
+                recipients.append(line.decode().split("<")[1].split(">")[0])
+                if recipients[-1] in refused:
+                    self.reply("550 no such user")
+                    continue
+            if line.startswith(b"DATA"):
+                self.reply("354 go on")
+                data = b"".join(iter(self.rfile.readline, b".\r\n"))
+                message = email.message_from_bytes(data, policy=email.policy.default)
+                assert recipients == [message["to"]]
+                mails.append((recipients[0], message.get_content().replace("\r\n", "\n")))
+            self.reply("250 ok")
+
+
+server = socketserver.TCPServer(("127.0.0.1", 0), Relay)
+threading.Thread(target=server.serve_forever, daemon=True).start()
+
+
+def start(queue, *options):
+    relay = "127.0.0.1:%d" % server.server_address[1]
+    command = [os.environ["PROGRAM"], queue, "--relay", relay, "--from", "xrd@lab.example"]
+    return subprocess.Popen(command + list(options), stderr=subprocess.PIPE, text=True)
+
+
+def run(exit_code, queue, *options):
+    process = start(queue, *options)
+    errors = process.communicate()[1]
+    assert process.returncode == exit_code, (process.returncode, errors)
+    return errors
+
+
+def section(text, name):
+    assert text.count(f"Sample: {name}\n") == 1, text
+    return text.split(f"Sample: {name}\n")[1].split("\n\n")[0]
+
+
+def check_best_cell(text, lattice, edges):
+    row = next(line.split() for line in text.splitlines() if line.startswith("  1  "))
+    assert " ".join(row[1:3]) == lattice, text
+    assert all(abs(float(found) - edge) < 0.01 for found, edge in zip(row[3:6], edges)), text
+
+
+def new_queue(name, files):
+    mails.clear()
+    os.mkdir(name)
+    for file, (submitter, positions) in files.items():
+        lines = [f"submitter: {submitter}@lab.example", "wavelength: 1.5406", *map(str, positions)]
+        pathlib.Path(name, file).write_text("\n".join(lines))
+
+
+def minerals_get_their_known_cells_across_a_kill():
+    shutil.copytree(EXAMPLES, "minerals")
+    # The first run's search is smaller, to save time. The second has the defaults.
+    kill_on_greeting[1] = process = start("minerals", "--no-tls", "--max-edge", "10")
+    assert process.wait() == -9 and len(mails) == 1
+    run(0, "minerals", "--no-tls")
+
+    assert [to for to, _ in mails] == ["bo@lab.example", "ann@lab.example"]
+    bo, ann = (text for _, text in mails)
+    check_best_cell(section(bo, "barite.txt"), "orthorhombic P", [5.455, 7.156, 8.884])
+    check_best_cell(section(ann, "quartz.txt"), "hexagonal P", [4.913, 4.913, 5.405])
+    assert "No merit" in section(ann, "silicon.txt")
+    check_best_cell(section(ann, "silicon.txt"), "cubic F", [5.431] * 3)
+    assert section(ann, "silicon.txt").endswith("d/Å\n  38.184  2.3550")
+
+
+def a_whole_scan_or_a_refused_address_holds_nobody_up():
+    scan = [5 + step / 1000 for step in range(100_000)]
+    odd_name = os.fsdecode(b"caf\xe9\n")
+    new_queue("odd", {"1": ("gone", []), "scan": ("ann", scan), odd_name: ("bo", [])})
+    refused.add("gone@lab.example")
+    assert "550 no such user" in run(1, "odd", "--no-tls", "--time-limit", "2s")
+    assert [to for to, _ in mails] == ["bo@lab.example", "ann@lab.example"]
+    assert "100000 lines took more than 2s" in section(mails[1][1], "scan")
+
+    refused.clear()
+    run(0, "odd", "--no-tls")
+    assert [to for to, _ in mails[2:]] == ["gone@lab.example"]
+
+
+def links_and_unfinished_files_stay_in_the_queue():
+    new_queue("waiting", {"slow": ("ann", [])})
+    os.symlink("slow", "waiting/link")
+    with open("waiting/slow", "a"):
+        errors = run(1, "waiting", "--no-tls")
+    assert "link isn't reported" in errors and "slow isn't reported" in errors and not mails
+
+
+def nothing_is_sent_in_plain_text_unless_asked():
+    new_queue("plain", {"s": ("ann", [])})
+    assert "doesn't offer STARTTLS" in run(1, "plain") and not mails
+
+
+minerals_get_their_known_cells_across_a_kill()
+a_whole_scan_or_a_refused_address_holds_nobody_up()
+links_and_unfinished_files_stay_in_the_queue()
+nothing_is_sent_in_plain_text_unless_asked()
