@@ -22,6 +22,7 @@ fn analyze(sample: Sample, settings: search.Settings, time_limit: Duration) -> O
   pattern = sample.pattern() catch mistake { return :not_indexed(mistake.message()) }
   limits = tasks.Limits { cpu: :total(time_limit) }
   indexing = tasks.isolated(limits, f: () => search.index(pattern, settings)) catch stop {
+    warn("the search of {sample.name} was stopped, and its report will say so")
     return :not_indexed(
       if stop.reason is :cpu {
         "searching its {pattern.lines.size} lines took more than {time_limit} of CPU time"

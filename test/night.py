@@ -98,7 +98,8 @@ def a_whole_scan_or_a_refused_address_holds_nobody_up():
     odd_name = os.fsdecode(b"caf\xe9\n")
     new_queue("odd", {"1": ("gone", []), "scan": ("ann", scan), odd_name: ("bo", [])})
     refused.add("gone@lab.example")
-    assert "550 no such user" in run(1, "odd", "--no-tls", "--time-limit", "2s")
+    errors = run(1, "odd", "--no-tls", "--time-limit", "2s")
+    assert "550 no such user" in errors and "the search of scan was stopped" in errors
     assert [to for to, _ in mails] == ["bo@lab.example", "ann@lab.example"]
     assert "100000 lines took more than 2s" in section(mails[1][1], "scan")
 
