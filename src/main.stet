@@ -16,7 +16,7 @@ claim never uses network except [nightly.deliver]
 type MaxIndex = Int where 1 <= it <= 9
 type LowLines = Int where 3 <= it <= 20
 type CellCount = Int where it >= 1
-type Tolerance = F64 where 0.0 < it <= 1.0, "must be above 0, and at most 1"
+type Tolerance = F64 where 0.0001 <= it <= 1.0, "must be 0.0001 to 1"
 type MaxEdge = F64 where 1.0 <= it <= 1000.0, "must be 1 to 1000"
 type TimeLimit = Duration where it > 0s, "must be above 0"
 

@@ -61,6 +61,8 @@ test "each submitter gets one mail, with all of their samples and no others" wit
     ]
 
     expect mail_to("bo")[0].body.contains("No merit: M20 needs 20 lines, and this sample has 19.")
+    expect mail_to("bo")[0].body.contains("Trials: the first 3 lines, with indices up to 1.")
+    expect mail_to("bo")[0].body.contains("Limits: edges up to 30 Å, lines within 0.03° of 2θ.")
     expect read_file("q/reported/2027-03-01/a-long") == sample_file("ann", 20)
 
     since = checkpoint()

@@ -5,15 +5,16 @@ import ./pattern { Pattern }
 import ./refine
 
 pub type Merit = F64 where it >= 0.0
+pub type Evidence = F64 where it >= -F64.infinity()  // This rules out NaN, which has no order.
 
-// What a cell is ranked by. Reports don't show `evidence`, so that nobody takes it for a merit.
-pub type Standing = merit(Merit) | no_merit(evidence: F64)
+// What a cell is ranked by. Reports don't show the evidence, so that nobody takes it for a merit.
+pub type Standing = merit(Merit) | no_merit(Evidence)
 
 pub data Candidate { cell: Cell, standing: Standing }
 
 // Returns −ln of the chance that the cell would index so many lines by luck. Counting the indexed
 // lines won't do, because a large wrong cell that covers an impurity would beat the right one.
-fn evidence(cell: Cell, pattern: Pattern, tolerance: F64) -> F64 {
+fn evidence(cell: Cell, pattern: Pattern, tolerance: F64) -> Evidence {
   last = pattern.lines.last() else panic("a cell comes from three lines")
   predicted = cell.count_lines_up_to(last.q + tolerance * last.q_per_degree)
   lucky_match = 1.0 - (-2.0 * tolerance * F64(predicted) / last.two_theta).exp()
@@ -53,8 +54,22 @@ pub spec fn is_best_first(cells: [Candidate]) -> Bool {
 pub fn best(candidates: [Candidate], count: Int) -> List<Candidate> {
   claim is_best_first(result)
 
+  // The best cell is never lost.
+  claim if count > 0 {
+    every candidate in candidates { result.size > 0 and not outranks(candidate, result[0]) }
+  }
+
+  ranked = candidates.sorted_by(each => each.rank())
+  prove is_best_first(ranked)
   var kept = List<Candidate>()
-  for candidate in candidates.sorted_by(each => each.rank()) {
+  for at, candidate in ranked {
+    invariant is_best_first(kept)
+    invariant every later in at..ranked.size {
+      every better in kept { not outranks(ranked[later], better) }
+    }
+
+    invariant if at == 0 { kept.size == 0 } else { kept.size > 0 and identical(kept[0], ranked[0]) }
+
     if kept.size == count { break }
     if not kept.any(better => better.cell.is_same_as(candidate.cell)) { kept.push(candidate) }
   }

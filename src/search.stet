@@ -15,6 +15,8 @@ pub data Indexing { pattern: Pattern, cells: List<Candidate>, unexplained: List<
 const batch_size = 1000
 
 fn best_from_triple(triple: Triple, pattern: Pattern, settings: Settings) -> List<Candidate> {
+  claim before trials.each_trial(_, _, bound, _, _) { bound == settings.max_index }
+
   criteria = settings.criteria
   var found = List<Candidate>()
   for lattice in Lattice.all {

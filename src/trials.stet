@@ -12,6 +12,12 @@ pub type Triple { pub readonly lines: [Line; 3] }
 
 // Returns every way to choose three of the first `low_lines` lines.
 pub fn triples(pattern: Pattern, low_lines: Size) -> List<Triple> {
+  claim every triple in result {
+    every line in triple.lines {
+      any at in 0..pattern.lines.size { at < low_lines and identical(line, pattern.lines[at]) }
+    }
+  }
+
   lines = pattern.lines
   var all = List<Triple>()
   for third in 0..min(low_lines, lines.size) {
