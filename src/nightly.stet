@@ -84,6 +84,8 @@ fn warn_of(files: [Skipped]) {
 
 // Reports tonight's samples, and any that earlier runs left. Returns whether none is left now.
 pub fn run(lab: Lab, queue: Queue, date: time.Date) -> Bool {
+  claim never uses Queue.mark_sent except [send_and_record]
+
   left_waiting = queue.gather(date)
   warn_of(left_waiting)
   var is_complete = left_waiting.is_empty()

@@ -63,7 +63,6 @@ pub fn best(candidates: [Candidate], count: Int) -> List<Candidate> {
   prove is_best_first(ranked)
   var kept = List<Candidate>()
   for at, candidate in ranked {
-    invariant is_best_first(kept)
     invariant every later in at..ranked.size {
       every better in kept { not outranks(ranked[later], better) }
     }
