@@ -12,3 +12,19 @@
 4. Every trial cell comes from three different lines of mine, with Miller indices no larger than the bound.
 5. M20 comes from exactly my first twenty lines. With fewer I get no merit, and my report says so.
 6. My cells are listed best first, and a line is called unexplained only if none of them explains it.
+
+## Other rules
+- A night is one run's worth of samples, named by the local date. A second run on a date that finds new samples makes `DATE.2`, with reports of its own. So a sample that's queued between a crash and the restart comes in a second email.
+- A report that couldn't be sent goes out in a later run, as its own email, and isn't merged with that night's.
+- Two addresses are one submitter if they differ only in the case of the domain. `Ann@` and `ann@` are two people. Addresses are ASCII.
+- A file without exactly one valid submitter is mailed to nobody. It stays in `pending/`, and each run tells the manager. Any other mistake in a file is explained in its submitter's report.
+- Folders, links and files that the system knows are open for writing stay in the queue.
+- Lines are sorted by angle, so the first twenty are the lowest. A position that's repeated is one line. There's no zero-point correction.
+- A wavelength is 0.01 to 100 Å.
+- A trial is dropped if its three lines disagree, or if it has an edge above `--max-edge` before or after refinement.
+- N20 counts the different lines that the centering allows, up to the twentieth observed line or the calculated line nearest to it, whichever is higher. Glide planes and screw axes aren't considered.
+- A perfect fit has a large but finite M20, since the mean discrepancy counts as at least Q20 / 10⁷.
+- Cells of one lattice whose edges agree within 0.2% are listed once. A tie goes to the higher symmetry.
+- A sample with 3 to 19 lines still gets cells, ranked by how unlikely their matches are to be luck. One with fewer gets none.
+- "No cell explains" means none of the cells that the report lists. Each cell's own misses are listed too.
+- A sample whose search passes `--time-limit` (an hour of CPU time) is reported as not indexed, and isn't tried again.
