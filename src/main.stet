@@ -13,6 +13,11 @@ import ./search
 // Nothing leaves this machine but through `deliver`, whose claim says who gets it.
 claim never uses network except [nightly.deliver]
 
+// Every sample is searched with the settings that the manager gave.
+claim before search.index(_, used) {
+  any cli.read<Options>(_, _, _, _, _) returned options { is_as_given(used, options) }
+}
+
 type MaxIndex = Int where 1 <= it <= 9
 type LowLines = Int where 3 <= it <= 20
 type CellCount = Int where it >= 1
@@ -39,6 +44,14 @@ Options is cli.Cli {
   from as "--from ADDRESS"
   tolerance as "--tolerance DEGREES"
   max_edge as "--max-edge ANGSTROMS"
+}
+
+spec fn is_as_given(used: search.Settings, options: Options) -> Bool {
+  used.max_index == options.max_index
+    and used.low_lines == options.low_lines
+    and used.cell_count == options.cells
+    and used.criteria.tolerance == options.tolerance
+    and used.criteria.max_edge == options.max_edge
 }
 
 fn Options.lab(self) -> Lab {

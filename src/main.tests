@@ -71,6 +71,34 @@ test "each submitter gets one mail, with all of their samples and no others" wit
   })
 }
 
+// Returns the report of a cube with an 8 Å edge, and a stray line 0.1° above its third.
+fn report_with(options: Str) -> Text {
+  write_file("q/cube", sample_file("ann", 20) + "19.301\n")
+  expect run_night(options).exit_code == 0
+  (mail_to("ann").last() else panic("it was sent")).body
+}
+
+test "--tolerance decides which lines are explained" with scenarios {
+  with_queue([("q/.keep", "")], () => {
+    strict = report_with("--cells 1 --tolerance 0.09")
+    expect strict.contains("Cell 1 misses 2θ = 19.301") and strict.contains("  19.301  4.5950")
+    expect strict.contains("lines within 0.09° of 2θ")
+
+    loose = report_with("--cells 1 --tolerance 0.11")
+    expect not loose.contains("19.301") and loose.contains("Lines that no cell explains: none")
+  })
+}
+
+test "--max-edge and --cells limit the cells that are listed" with scenarios {
+  with_queue([("q/.keep", "")], () => {
+    expect report_with("--cells 1 --max-edge 8.1").contains("  1  cubic P  8.0000")
+    expect not report_with("--cells 1 --max-edge 7.9").contains("8.0000")
+    for count in [1, 2, 3] {
+      expect report_with("--cells {count}").count("  90 90 ") == count
+    }
+  })
+}
+
 test "wrong options and a missing queue end the run with 2" with scenarios {
   with_queue([], () => {
     expect run_night()
