@@ -25,6 +25,7 @@ fn evidence(cell: Cell, pattern: Pattern, tolerance: F64) -> Evidence {
 }
 
 pub fn Candidate.new(cell: Cell, pattern: Pattern, tolerance: F64) -> Candidate {
+  claim identical(result.cell, cell)
   claim (result.standing is :no_merit(_)) == (pattern.lines.size < 20)
   claim if result.standing is :merit(value) { merit.m20(result.cell, pattern) == value }
 
@@ -53,6 +54,9 @@ pub spec fn is_best_first(cells: [Candidate]) -> Bool {
 // Returns the best `count` different cells. Many trials refine to nearly the same one.
 pub fn best(candidates: [Candidate], count: Int) -> List<Candidate> {
   claim is_best_first(result)
+  claim every kept in result {
+    any candidate in candidates { identical(kept, candidate) }
+  }
 
   // The best cell is never lost.
   claim if count > 0 {

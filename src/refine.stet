@@ -18,6 +18,15 @@ pub fn indexes(cell: Cell, line: Line, tolerance: F64) -> Bool {
 
 // Gives each line the indices of the nearest calculated one, and fits a cell to those that match.
 fn refit(cell: Cell, lines: [Line], criteria: Criteria) -> Cell? {
+  // Every line that the cell indexes goes into the fit, and no other does.
+  claim every line in lines {
+    if indexes(cell, line, criteria.tolerance) {
+      any Fit.add(_, added, _) returned _ { identical(added, line) }
+    }
+  }
+
+  claim before Fit.add(_, added, _) { indexes(cell, added, criteria.tolerance) }
+
   var fit = Fit.new(cell.lattice.system)
   for line in lines {
     nearest = cell.nearest_line(line.q)
@@ -27,8 +36,18 @@ fn refit(cell: Cell, lines: [Line], criteria: Criteria) -> Cell? {
   Cell.new(cell.lattice, try fit.solve(), criteria.max_edge)
 }
 
+spec fn is_fitted_to(cell: Cell, lines: [Line], criteria: Criteria) -> Bool {
+  any earlier: Cell {
+    refit(earlier, lines, criteria) is some(fitted)
+      and (identical(fitted, cell) or fitted.form == cell.form)
+  }
+}
+
 // Returns none if the lines that match don't give a cell that meets the criteria.
 pub fn refine(trial: Cell, lines: [Line], criteria: Criteria) -> Cell? {
+  // Whatever the early stages use, the cell that comes out was fitted to all the lines.
+  claim if result is some(refined) { is_fitted_to(refined, lines, criteria) }
+
   // A trial's error grows with the angle, so that it would give high lines the wrong indices. The
   // low lines therefore go first, where there are enough of them to improve it.
   var cell = trial, stage = first_stage_lines
@@ -37,7 +56,9 @@ pub fn refine(trial: Cell, lines: [Line], criteria: Criteria) -> Cell? {
     stage *= 2
   }
 
-  for _ in 0..max_passes {
+  for pass in 0..max_passes {
+    invariant pass == 0 or is_fitted_to(cell, lines, criteria)
+
     next = try refit(cell, lines, criteria)
     if next.form == cell.form { break }
     cell = next

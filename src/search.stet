@@ -1,5 +1,6 @@
 // Indexes one pattern: forms every trial cell, refines each, and keeps the best.
 import cores
+import ./cell { Cell }
 import ./lattice { Lattice }
 import ./pattern { Line, Pattern }
 import ./ranking { Candidate }
@@ -14,13 +15,27 @@ pub data Indexing { pattern: Pattern, cells: List<Candidate>, unexplained: List<
 // A triple can give millions of cells, so the losers are dropped after each batch of this many.
 const batch_size = 1000
 
+// The cell is one of the triple's trials, refined against all of the pattern's lines.
+spec fn is_refined_trial(cell: Cell, triple: Triple, pattern: Pattern, settings: Settings) -> Bool {
+  any trial: Cell {
+    trials.is_trial(trial, triple, settings.max_index, settings.criteria)
+      and identical(refine.refine(trial, pattern.lines, settings.criteria), some(cell))
+  }
+}
+
 fn best_from_triple(triple: Triple, pattern: Pattern, settings: Settings) -> List<Candidate> {
   claim before trials.each_trial(_, _, bound, _, _) { bound == settings.max_index }
+  claim every candidate in result { is_refined_trial(candidate.cell, triple, pattern, settings) }
 
   criteria = settings.criteria
   var found = List<Candidate>()
   for lattice in Lattice.all {
     trials.each_trial(lattice, triple, settings.max_index, criteria, trial => {
+      invariant every candidate in found {
+        is_refined_trial(candidate.cell, triple, pattern, settings)
+      }
+
+      prove trials.is_trial(trial, triple, settings.max_index, criteria)
       cell = refine.refine(trial, pattern.lines, criteria) else return
       found.push(Candidate.new(cell, pattern, criteria.tolerance))
       if found.size - batch_size >= settings.cell_count {
@@ -34,6 +49,14 @@ fn best_from_triple(triple: Triple, pattern: Pattern, settings: Settings) -> Lis
 
 pub fn index(pattern: Pattern, settings: Settings) -> Indexing {
   claim ranking.is_best_first(result.cells)
+
+  // Each cell comes from three different low lines, and was refined against all the lines.
+  claim every candidate in result.cells {
+    any triple: Triple {
+      trials.is_from_low_lines(triple, pattern, settings.low_lines)
+        and is_refined_trial(candidate.cell, triple, pattern, settings)
+    }
+  }
 
   triples = trials.triples(pattern, settings.low_lines)
   found = cores.map(triples, triple => best_from_triple(triple, pattern, settings))

@@ -20,6 +20,28 @@ test "the true cell ranks first, in every lattice" {
   expect indexing.cells.size == 3 and indexing.unexplained.is_empty()
 }
 
+test "the last line pulls on the cell, however many come before it" {
+  crystal = Crystal.new(:cubic_p, 8000, 8000, 8000)
+  var positions = crystal.positions(each(11, 21, 41), 0.0)
+  positions[positions.size - 1] += 0.02
+  indexing = index(Pattern.new(copper, positions), settings(1, low_lines: 3))
+  expect 7.999 < indexing.cells[0].cell.edges()[0] < 7.99999
+}
+
+test "a cell that takes one more low line, or a larger index, isn't found" {
+  // In the C lattice, it takes the fifth line to tell a from b.
+  centered = Crystal.new(:orthorhombic_c, 7130, 8410, 9270)
+  without_fifth = index(centered.pattern(22, 0.005), settings(2, low_lines: 4))
+  expect not without_fifth.cells.any(found => found.cell.is_same_as(centered.cell()))
+
+  // Silicon's third line is 311.
+  silicon = Crystal.new(:cubic_f, 5431, 5431, 5431)
+  pattern = Pattern.new(copper, [28.442, 47.303, 56.122])
+  bound = each(2, 3)
+  cells = index(pattern, settings(bound, cell_count: 1)).cells
+  expect cells[0].cell.is_same_as(silicon.cell()) == (bound == 3)
+}
+
 test "a short pattern gets cells, but no merit" {
   crystal = Crystal.new(:tetragonal_p, 4590, 4590, 6100)
   indexing = index(crystal.pattern(19, 0.005), settings(1))

@@ -10,13 +10,15 @@ import ./refine { Criteria }
 pub type Triple { pub readonly lines: [Line; 3] }
   claim @lines[0].two_theta < @lines[1].two_theta < @lines[2].two_theta
 
+pub spec fn is_from_low_lines(triple: Triple, pattern: Pattern, low_lines: Int) -> Bool {
+  every line in triple.lines {
+    any at in 0..pattern.lines.size { at < low_lines and identical(line, pattern.lines[at]) }
+  }
+}
+
 // Returns every way to choose three of the first `low_lines` lines.
 pub fn triples(pattern: Pattern, low_lines: Size) -> List<Triple> {
-  claim every triple in result {
-    every line in triple.lines {
-      any at in 0..pattern.lines.size { at < low_lines and identical(line, pattern.lines[at]) }
-    }
-  }
+  claim every triple in result { is_from_low_lines(triple, pattern, low_lines) }
 
   lines = pattern.lines
   var all = List<Triple>()
@@ -67,6 +69,14 @@ fn trial_cell(lattice: Lattice, triple: Triple, indices: [Miller; 3], criteria: 
   // The same indices in another order give this cell in its standard setting.
   if lattice.standard_setting(form) != form { return none }
   Cell.new(lattice, form, criteria.max_edge)
+}
+
+// The cell comes from giving the triple's lines indices that are no larger than the bound.
+pub spec fn is_trial(cell: Cell, triple: Triple, max_index: Int, criteria: Criteria) -> Bool {
+  any lattice: Lattice, indices: [Miller; 3] {
+    identical(trial_cell(lattice, triple, indices, criteria), some(cell))
+      and every index in indices { is_within(index, max_index) }
+  }
 }
 
 // Passes `visit` each cell that the triple gives in this lattice.
