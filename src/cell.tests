@@ -18,6 +18,28 @@ test "the nearest line is the closest of all" (
   expect crystal.cell().form.q(nearest.index).is_near(nearest.q, 1e-12)
 }
 
+// An edge from 2 to 30 Å, and a Q that copper's radiation can reach, both in thousandths.
+type AnyEdge = Int where 2000 <= it <= 30_000
+type AnyPlace = Int where 0 <= it <= 1685
+
+test "no line is closer than the nearest, even in a long or flat cell at a high angle" (
+  lattice: Lattice,
+  a: AnyEdge,
+  c: AnyEdge,
+  place: AnyPlace,
+) {
+  crystal = match lattice.system {
+    :cubic => Crystal { lattice, a: F64(a) / 1000.0, b: F64(a) / 1000.0, c: F64(a) / 1000.0 }
+    :orthorhombic => Crystal { lattice, a: F64(a) / 1000.0, b: 5.0, c: F64(c) / 1000.0 }
+    else => Crystal { lattice, a: F64(a) / 1000.0, b: F64(a) / 1000.0, c: F64(c) / 1000.0 }
+  }
+
+  q = F64(place) / 1000.0
+  distance = (crystal.cell().nearest_line(q).q - q).abs()
+  distances = crystal.q_values(q + distance + 1e-9).map(value => (value - q).abs())
+  expect distances.min_by(each => each) is some(least) and least.is_near(distance, 1e-11)
+}
+
 test "each different line is counted once" (
   lattice: Lattice,
   a: Edge,

@@ -75,6 +75,8 @@ pub fn Crystal.q_values(self, limit: F64) -> List<F64> {
 
 pub fn two_theta(q: F64) -> TwoTheta { 2.0 * (copper * q.sqrt() / 2.0).asin().to_degrees() }
 
+pub fn q_of(angle: TwoTheta) -> F64 { (2.0 * (angle / 2.0).to_radians().sin() / copper).powi(2) }
+
 // Returns the first `count` peaks, each moved by up to `error` degrees in a fixed, uneven way.
 pub fn Crystal.positions(self, count: Size, error: F64) -> List<TwoTheta> {
   values = @q_values(1.6).first_items(count)
@@ -83,4 +85,16 @@ pub fn Crystal.positions(self, count: Size, error: F64) -> List<TwoTheta> {
 
 pub fn Crystal.pattern(self, count: Size, error: F64) -> Pattern {
   Pattern.new(copper, @positions(count, error))
+}
+
+// Returns the crystal that has this cell's lattice and edges.
+pub fn Crystal.of(cell: Cell) -> Crystal {
+  [a, b, c] = cell.edges()
+  Crystal { lattice: cell.lattice, a, b, c }
+}
+
+// Returns how many degrees of 2θ there are between `angle` and the crystal's nearest line.
+pub fn Crystal.degrees_from(self, angle: TwoTheta) -> F64 {
+  values = @q_values(min(q_of(angle) * 1.2, 1.68))
+  values.map(q => (two_theta(q) - angle).abs()).min_by(gap => gap) else F64.infinity()
 }

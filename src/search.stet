@@ -58,6 +58,22 @@ pub fn index(pattern: Pattern, settings: Settings) -> Indexing {
     }
   }
 
+  // A line is only called unexplained if none of the listed cells indexes it.
+  claim identical(result.pattern, pattern)
+  claim every line in result.unexplained {
+    every candidate in result.cells {
+      not refine.indexes(candidate.cell, line, settings.criteria.tolerance)
+    }
+  }
+
+  // No line goes unmentioned: it's called unexplained, or a listed cell indexes it.
+  claim every line in pattern.lines {
+    (any listed in result.unexplained { identical(listed, line) })
+      or any candidate in result.cells {
+        refine.indexes(candidate.cell, line, settings.criteria.tolerance)
+      }
+  }
+
   triples = trials.triples(pattern, settings.low_lines)
   found = cores.map(triples, triple => best_from_triple(triple, pattern, settings))
   cells = ranking.best(found.flat_map(some_cells => some_cells), settings.cell_count)

@@ -1,4 +1,5 @@
-import ./crystals { Crystal, copper }
+import ./crystals { Crystal, Edge, copper }
+import ./pattern { TwoTheta }
 
 // These keep the search small enough for a test.
 fn settings(max_index: Size, low_lines: Size = 4, cell_count: Size = 3) -> Settings {
@@ -69,4 +70,50 @@ test "a line that only a lesser cell indexes isn't unexplained" {
 test "fewer than three lines give no cell, and stay unexplained" {
   pattern = Crystal.new(:cubic_p, 8000, 8000, 8000).pattern(each(0..=2), 0.0)
   expect index(pattern, settings(2)) == Indexing { pattern, cells: [], unexplained: pattern.lines }
+}
+
+// Angles are in thousandths of a degree.
+type Stray = Int where 10_000 <= it <= 70_000
+type Strays = List<Stray> where it.size <= 4
+type Tolerance = Int where 10 <= it <= 100
+type LineCount = Int where 3 <= it <= 24
+type CellCount = Int where 1 <= it <= 4
+
+// A crystal's lines, mixed with some that aren't its own, and the settings to search them with.
+data Mixture {
+  lattice: Lattice,
+  edges: [Edge; 3],
+  line_count: LineCount,
+  strays: Strays,
+  tolerance: Tolerance,
+  cell_count: CellCount,
+}
+
+fn Mixture.pattern(self) -> Pattern {
+  crystal = Crystal.new(@lattice, @edges[0], @edges[1], @edges[2])
+  strays: List<TwoTheta> = @strays.map(stray => F64(stray) / 1000.0)
+  Pattern.new(copper, crystal.positions(@line_count, 0.02) + strays)
+}
+
+fn Mixture.settings(self) -> Settings {
+  criteria = Criteria { tolerance: F64(@tolerance) / 1000.0, max_edge: 12.0 }
+  Settings { max_index: 1, low_lines: 4, cell_count: @cell_count, criteria }
+}
+
+test "a line is unexplained just when the textbook puts no listed cell's line near it" (
+  mixture: Mixture,
+) {
+  indexing = index(mixture.pattern(), mixture.settings())
+  tolerance = mixture.settings().criteria.tolerance
+  for line in indexing.pattern.lines {
+    gaps = indexing.cells.map(found => Crystal.of(found.cell).degrees_from(line.two_theta))
+    gap = gaps.min_by(each => each) else F64.infinity()
+
+    // The search turns the tolerance into Q by a slope, which is right to 1% at these angles.
+    if indexing.unexplained.has(line) {
+      expect gap > 0.99 * tolerance
+    } else {
+      expect gap < 1.01 * tolerance
+    }
+  }
 }
