@@ -98,3 +98,15 @@ pub fn Crystal.degrees_from(self, angle: TwoTheta) -> F64 {
   values = @q_values(min(q_of(angle) * 1.2, 1.68))
   values.map(q => (two_theta(q) - angle).abs()).min_by(gap => gap) else F64.infinity()
 }
+
+// De Wolff's M20, worked out from a list of the crystal's lines.
+pub fn Crystal.m20(self, angles: [TwoTheta]) -> F64 {
+  observed = angles.sorted_by(angle => angle)[..20].map(angle => q_of(angle))
+  calculated = @q_values(4.0 * observed[19])
+  nearest =
+    observed.map(q => calculated.min_by(value => (value - q).abs()) else panic("it has lines"))
+  var total = 0.0
+  for i, q in observed { total += (q - nearest[i]).abs() }
+  n20 = calculated.count(value => value <= max(observed[19], nearest[19]))
+  observed[19] / (2.0 * (total / 20.0) * F64(n20))
+}

@@ -24,10 +24,17 @@ fn evidence(cell: Cell, pattern: Pattern, tolerance: F64) -> Evidence {
   F64(cell.lattice.system.basis().size - indexed) * lucky_match.ln()
 }
 
+// The candidate's merit is its own cell's M20, and it has one just if the pattern is long enough.
+pub spec fn has_its_merit(candidate: Candidate, pattern: Pattern) -> Bool {
+  match candidate.standing {
+    :merit(value) => pattern.lines.size >= 20 and merit.m20(candidate.cell, pattern) == value
+    :no_merit(_) => pattern.lines.size < 20
+  }
+}
+
 pub fn Candidate.new(cell: Cell, pattern: Pattern, tolerance: F64) -> Candidate {
   claim identical(result.cell, cell)
-  claim (result.standing is :no_merit(_)) == (pattern.lines.size < 20)
-  claim if result.standing is :merit(value) { merit.m20(result.cell, pattern) == value }
+  claim has_its_merit(result, pattern)
 
   if merit.m20(cell, pattern) is some(value) { return Candidate { cell, standing: :merit(value) } }
   Candidate { cell, standing: :no_merit(evidence(cell, pattern, tolerance)) }

@@ -26,11 +26,13 @@ spec fn is_refined_trial(cell: Cell, triple: Triple, pattern: Pattern, settings:
 fn best_from_triple(triple: Triple, pattern: Pattern, settings: Settings) -> List<Candidate> {
   claim before trials.each_trial(_, _, bound, _, _) { bound == settings.max_index }
   claim every candidate in result { is_refined_trial(candidate.cell, triple, pattern, settings) }
+  claim every candidate in result { ranking.has_its_merit(candidate, pattern) }
 
   criteria = settings.criteria
   var found = List<Candidate>()
   for lattice in Lattice.all {
     trials.each_trial(lattice, triple, settings.max_index, criteria, trial => {
+      invariant every candidate in found { ranking.has_its_merit(candidate, pattern) }
       invariant every candidate in found {
         is_refined_trial(candidate.cell, triple, pattern, settings)
       }
@@ -49,6 +51,7 @@ fn best_from_triple(triple: Triple, pattern: Pattern, settings: Settings) -> Lis
 
 pub fn index(pattern: Pattern, settings: Settings) -> Indexing {
   claim ranking.is_best_first(result.cells)
+  claim every candidate in result.cells { ranking.has_its_merit(candidate, pattern) }
 
   // Each cell comes from three different low lines, and was refined against all the lines.
   claim every candidate in result.cells {

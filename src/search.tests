@@ -117,3 +117,17 @@ test "a line is unexplained just when the textbook puts no listed cell's line ne
     }
   }
 }
+
+test "each listed cell has the textbook's M20" (mixture: Mixture) {
+  pattern = Mixture { ..mixture, line_count: max(mixture.line_count, 20) }.pattern()
+  for found in index(pattern, mixture.settings()).cells {
+    // A small crystal runs out of lines before the twentieth.
+    if pattern.lines.size < 20 {
+      expect found.standing is :no_merit(_)
+      continue
+    }
+
+    expected = Crystal.of(found.cell).m20(pattern.lines.map(line => line.two_theta))
+    expect found.standing is :merit(value) and value.is_near(expected, 1e-6 * expected)
+  }
+}
