@@ -49,7 +49,10 @@ fn Candidate.rank(self) -> (F64, Int) {
 }
 
 pub spec fn outranks(one: Candidate, other: Candidate) -> Bool {
-  one.standing is :merit(higher) and other.standing is :merit(lower) and higher > lower
+  match one.standing {
+    :merit(higher) => other.standing is :merit(lower) and higher > lower
+    :no_merit(higher) => other.standing is :no_merit(lower) and higher > lower
+  }
 }
 
 pub spec fn is_best_first(cells: [Candidate]) -> Bool {

@@ -131,3 +131,40 @@ test "each listed cell has the textbook's M20" (mixture: Mixture) {
     expect found.standing is :merit(value) and value.is_near(expected, 1e-6 * expected)
   }
 }
+
+// Returns every refined trial, with no shortlists on the way.
+fn all_candidates(pattern: Pattern, settings: Settings) -> List<Candidate> {
+  var all = List<Candidate>()
+  for triple in trials.triples(pattern, settings.low_lines) {
+    for lattice in Lattice.all {
+      trials.each_trial(lattice, triple, settings.max_index, settings.criteria, trial => {
+        if refine.refine(trial, pattern.lines, settings.criteria) is some(cell) {
+          all.push(Candidate.new(cell, pattern, settings.criteria.tolerance))
+        }
+      })
+    }
+  }
+
+  all
+}
+
+fn check_best_is_first(pattern: Pattern, settings: Settings) {
+  cells = index(pattern, settings).cells
+  expect cells.first_items(1) == ranking.best(all_candidates(pattern, settings), 1)
+  expect cells.size <= settings.cell_count
+}
+
+test "the first cell is the best of all the trials" (mixture: Mixture) {
+  check_best_is_first(mixture.pattern(), mixture.settings())
+}
+
+test "the best cell outlasts the batches of a triple that gives many" {
+  pattern = Crystal.new(:cubic_p, 6000, 6000, 6000).pattern(6, 0.005)
+  wide = Settings {
+    ..settings(3, low_lines: 3),
+    criteria: Criteria { tolerance: 0.03, max_edge: 30.0 },
+  }
+
+  expect all_candidates(pattern, wide).size > batch_size + wide.cell_count
+  check_best_is_first(pattern, wide)
+}

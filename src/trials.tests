@@ -1,4 +1,5 @@
-import ./crystals { Crystal, copper }
+import random
+import ./crystals { Crystal, copper, two_theta }
 
 const criteria = Criteria { tolerance: 0.03, max_edge: 30.0 }
 
@@ -30,4 +31,24 @@ test "an orthorhombic cell comes up once, and not once for each order of its axe
   crystal = Crystal.new(:orthorhombic_p, 7000, 6000, 8000)
   cells = trial_cells(:orthorhombic_p, crystal.pattern(3, 0.0), 1)
   expect cells.count(cell => cell.is_same_as(crystal.cell())) == 1
+}
+
+test "any three lines within the bound give their crystal's cell, if they fix it" (
+  lattice: Lattice,
+  seed: u64,
+) {
+  crystal = Crystal.new(lattice, 6130, 7410, 9270)
+  var rng = random.new(seed), indices = List<Miller>()
+  while indices.size < 3 {
+    index = Miller { h: rng.below(3), k: rng.below(3), l: rng.below(3) }
+    if lattice.allows(index) { indices.push(index) }
+  }
+
+  angles = indices.map(index => two_theta(crystal.cell().form.q(index)))
+
+  var fit = Fit.new(lattice.system)
+  for i, angle in angles { fit.add(Line.new(copper, angle), indices[i]) }
+  pattern = Pattern.new(copper, angles)
+  if pattern.lines.size < 3 or fit.solve() is none { return }
+  expect trial_cells(lattice, pattern, 2).any(cell => cell.is_same_as(crystal.cell()))
 }
