@@ -27,4 +27,4 @@
 - Cells of one lattice whose edges agree within 0.2% are listed once. A tie goes to the higher symmetry.
 - A sample with 3 to 19 lines still gets cells, ranked by how unlikely their matches are to be luck. One with fewer gets none.
 - "No cell explains" means none of the cells that the report lists. Each cell's own misses are listed too.
-- A sample whose search passes `--time-limit` (an hour of CPU time) is reported as not indexed, and isn't tried again.
+- A sample whose search passes `--time-limit` (an hour of CPU time) is reported as not indexed, and isn't tried again. If it's short, it's told that it has no merit too.

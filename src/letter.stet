@@ -3,14 +3,14 @@ import printf
 import smtp
 import unicode
 import ./merit
-import ./pattern { Line }
+import ./pattern { Line, Pattern }
 import ./ranking { Candidate }
 import ./refine
 import ./report { Report }
 import ./sample { Sample }
 import ./search { Indexing, Settings }
 
-// What came of one sample.
+// What came of searching one pattern.
 pub type Outcome = indexed(Indexing) | not_indexed(reason: Text)
 
 fn indented(text: Str) -> Text { text.lines().map(line => "  {line}\n").join("") }
@@ -72,27 +72,38 @@ fn unexplained_text(lines: [Line]) -> Text {
   "Lines that no cell explains:\n{indented(unicode.format_table(rows, [:right, :right]))}"
 }
 
-fn indexing_text(indexing: Indexing, tolerance: F64) -> Text {
-  count = indexing.pattern.lines.size
-  var text = "{count.with_noun("line", "lines")} at λ = {indexing.pattern.wavelength} Å\n"
+fn pattern_text(pattern: Pattern) -> Text {
+  count = pattern.lines.size
+  var text = "{count.with_noun("line", "lines")} at λ = {pattern.wavelength} Å\n"
   if count < merit.lines_needed {
     text.add("No merit: M20 needs {merit.lines_needed} lines, and this sample has {count}.\n")
   }
 
-  text.add(
-    if indexing.cells.is_empty() { "No cell was found.\n" } else { cells_text(indexing, tolerance) }
-  )
-
-  text + unexplained_text(indexing.unexplained)
+  text
 }
 
-fn section(sample: Sample, outcome: Outcome, settings: Settings) -> Text {
-  body = match outcome {
-    :indexed(indexing) => indexing_text(indexing, settings.criteria.tolerance)
+fn outcome_text(outcome: Outcome, tolerance: F64) -> Text {
+  match outcome {
+    :indexed(indexing) => {
+      cells: Text = if indexing.cells.is_empty() {
+        "No cell was found.\n"
+      } else {
+        cells_text(indexing, tolerance)
+      }
+
+      cells + unexplained_text(indexing.unexplained)
+    }
     :not_indexed(reason) => "Not indexed: {reason}.\n"
   }
+}
 
-  "Sample: {printf.replace_control_chars(sample.name)}\n{body}\n"
+fn section(sample: Sample, tolerance: F64, analyze: fn(Sample, Pattern) -> Outcome) -> Text {
+  heading = "Sample: {printf.replace_control_chars(sample.name)}\n"
+  pattern = sample.pattern() catch mistake {
+    return "{heading}{outcome_text(:not_indexed(mistake.message()), tolerance)}\n"
+  }
+
+  "{heading}{pattern_text(pattern)}{outcome_text(analyze(sample, pattern), tolerance)}\n"
 }
 
 fn footer(settings: Settings) -> Text {
@@ -106,19 +117,22 @@ fn footer(settings: Settings) -> Text {
     """
 }
 
-// `analyze` is asked about each sample in turn.
+// `analyze` is asked in turn about each sample whose pattern can be read.
 pub fn compose(
   report: Report,
   night: Str,
   sender: smtp.Address,
   settings: Settings,
-  analyze: fn(Sample) -> Outcome,
+  analyze: fn(Sample, Pattern) -> Outcome,
 ) -> smtp.Mail {
   claim result.to.size == 1 and result.to[0].address.as_str() == report.submitter.as_str()
   claim result.cc.is_empty() and result.bcc.is_empty()
 
   var text = ""
-  for sample in report.samples { text.add(section(sample, analyze(sample), settings)) }
+  for sample in report.samples {
+    text.add(section(sample, settings.criteria.tolerance, analyze))
+  }
+
   count = report.samples.size.with_noun("sample", "samples")
   smtp.Mail {
     sender: smtp.Mailbox { name: "Nightly indexing", address: sender },

@@ -1,5 +1,5 @@
 import ./crystals { Crystal, copper }
-import ./pattern { Pattern }
+import ./pattern { TwoTheta }
 import ./ranking { Standing }
 import ./refine { Criteria }
 
@@ -12,17 +12,16 @@ const settings = Settings {
 
 const quartz = Crystal.new(:hexagonal_p, 4913, 4913, 5405)
 
-fn sample_named(name: Str) -> Sample { Sample.read(name, "submitter: ann@lab.example") }
+fn sample_named(name: Str, positions: [TwoTheta] = []) -> Sample {
+  lines = positions.map(angle => "{angle}\n").join("")
+  Sample.read(name, "submitter: ann@lab.example\nwavelength: {copper}\n{lines}")
+}
 
 fn quartz_section(positions: Size, standing: Standing) -> Text {
-  pattern = Pattern.new(copper, quartz.positions(positions, 0.0) + [30.0])
-  indexing = Indexing {
-    pattern,
-    cells: [Candidate { cell: quartz.cell(), standing }],
-    unexplained: [Line.new(copper, 30.0)],
-  }
-
-  section(sample_named("quartz"), :indexed(indexing), settings)
+  section(sample_named("quartz", quartz.positions(positions, 0.0) + [30.0]), 0.03, (_, pattern) => {
+    cells: List<Candidate> = [Candidate { cell: quartz.cell(), standing }]
+    :indexed(Indexing { pattern, cells, unexplained: [Line.new(copper, 30.0)] })
+  })
 }
 
 test "a section has the cells, their merit and the unexplained lines" {
@@ -48,7 +47,7 @@ test "a sample with nineteen lines is told that it has no merit" {
 
 test "a sample with no lines is told so" {
   empty = Indexing { pattern: Pattern.new(copper, []), cells: [], unexplained: [] }
-  expect section(sample_named("s"), :indexed(empty), settings) == """
+  expect section(sample_named("s"), 0.03, (_, _) => :indexed(empty)) == """
     Sample: s
     0 lines at λ = 1.5406 Å
     No merit: M20 needs 20 lines, and this sample has 0.
@@ -59,10 +58,21 @@ test "a sample with no lines is told so" {
     """
 }
 
+test "a short sample is told that it has no merit, even if its search was stopped" {
+  expect section(sample_named("s", [20.0]), 0.03, (_, _) => :not_indexed("it was stopped")) == """
+    Sample: s
+    1 line at λ = 1.5406 Å
+    No merit: M20 needs 20 lines, and this sample has 1.
+    Not indexed: it was stopped.
+
+
+    """
+}
+
 test "a letter lists each sample once, and a name can't add another" {
   reports = report.by_submitter([sample_named("a"), sample_named("b\nSample: c")])
   sender = smtp.Address.parse("xrd@lab.example") else panic("it's valid")
-  mail = compose(reports[0], "2027-03-01", sender, settings, _ => :not_indexed("it's empty"))
+  mail = compose(reports[0], "2027-03-01", sender, settings, (_, _) => :not_indexed("it's empty"))
   expect mail.subject == "Indexing report 2027-03-01: 2 samples"
   expect mail.text.lines().filter(line => line.starts_with("Sample: "))
     == ["Sample: a", "Sample: b\u{fffd}Sample: c"]

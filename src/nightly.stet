@@ -7,10 +7,10 @@ import tasks
 import time
 import xxh
 import ./letter { Outcome }
+import ./pattern { Pattern }
 import ./queue { Queue, Skipped }
 import ./relay { NotSent, Relay }
 import ./report { Report }
-import ./sample { Sample }
 import ./search
 
 // `time_limit` is the CPU time that one sample may take.
@@ -18,11 +18,15 @@ pub data Lab { relay: Relay, sender: smtp.Address, settings: search.Settings, ti
 
 // A sample that stopped the run, as a whole scan queued in place of its peaks would, would stop
 // every restart too. So each search runs apart, and under a limit.
-fn analyze(sample: Sample, settings: search.Settings, time_limit: Duration) -> Outcome {
-  pattern = sample.pattern() catch mistake { return :not_indexed(mistake.message()) }
+fn analyze(
+  name: Str,
+  pattern: Pattern,
+  settings: search.Settings,
+  time_limit: Duration,
+) -> Outcome {
   limits = tasks.Limits { cpu: :total(time_limit) }
   indexing = tasks.isolated(limits, f: () => search.index(pattern, settings)) catch stop {
-    warn("the search of {sample.name} was stopped, and its report will say so")
+    warn("the search of {name} was stopped, and its report will say so")
     return :not_indexed(
       if stop.reason is :cpu {
         "searching its {pattern.lines.size} lines took more than {time_limit} of CPU time"
@@ -50,8 +54,8 @@ pub fn deliver(lab: Lab, night: Str, report: Report) {
 
   claim if succeeds { Relay.send returned _ }
 
-  mail = letter.compose(report, night, lab.sender, lab.settings, sample => {
-    analyze(sample, lab.settings, lab.time_limit)
+  mail = letter.compose(report, night, lab.sender, lab.settings, (sample, pattern) => {
+    analyze(sample.name, pattern, lab.settings, lab.time_limit)
   })
 
   lab.relay.send(mail, message_id(night, report))

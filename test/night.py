@@ -108,6 +108,16 @@ def a_whole_scan_or_a_refused_address_holds_nobody_up():
     assert [to for to, _ in mails[2:]] == ["gone@lab.example"]
 
 
+def a_short_sample_whose_search_is_stopped_is_told_that_it_has_no_merit():
+    new_queue("stopped", {"short": ("ann", [28.442, 47.303, 56.122])})
+    run(0, "stopped", "--no-tls", "--max-index", "9", "--time-limit", "200ms")
+    assert section(mails[0][1], "short").splitlines() == [
+        "3 lines at λ = 1.5406 Å",
+        "No merit: M20 needs 20 lines, and this sample has 3.",
+        "Not indexed: searching its 3 lines took more than 200ms of CPU time.",
+    ], mails
+
+
 def links_and_unfinished_files_stay_in_the_queue():
     new_queue("waiting", {"slow": ("ann", [])})
     os.symlink("slow", "waiting/link")
@@ -123,5 +133,6 @@ def nothing_is_sent_in_plain_text_unless_asked():
 
 minerals_get_their_known_cells_across_a_kill()
 a_whole_scan_or_a_refused_address_holds_nobody_up()
+a_short_sample_whose_search_is_stopped_is_told_that_it_has_no_merit()
 links_and_unfinished_files_stay_in_the_queue()
 nothing_is_sent_in_plain_text_unless_asked()
