@@ -2,6 +2,7 @@
 import printf
 import smtp
 import unicode
+import ./draft { Draft, are_details, is_landmark, outline }
 import ./merit
 import ./pattern { Line, Pattern }
 import ./ranking { Candidate }
@@ -13,7 +14,43 @@ import ./search { Indexing, Settings }
 // What came of searching one pattern.
 pub type Outcome = indexed(Indexing) | not_indexed(reason: Text)
 
-fn indented(text: Str) -> Text { text.lines().map(line => "  {line}\n").join("") }
+// These two are for the claims, which can only use a call that may not return if it's optional.
+fn shown_name(sample: Sample) -> Text? { printf.replace_control_chars(sample.name) }
+
+fn line_count(sample: Sample) -> Int? {
+  (sample.pattern() catch _ { return none }).lines.size
+}
+
+spec fn merit_note(count: Int) -> [[u8]] {
+  if count >= 20 { return [] }
+  ["No merit: M20 needs 20 lines, and this sample has " + signed_decimal(count) + "."]
+}
+
+spec fn sample_outline(sample: Sample) -> [[u8]] {
+  heading = "Sample: " + (shown_name(sample) else "").bytes
+  [heading] + if line_count(sample) is some(count) { merit_note(count) } else { [] }
+}
+
+// Each sample's name, followed by the note that it has no merit if it has under twenty lines.
+pub spec fn expected_outline(samples: [Sample]) -> [[u8]] {
+  opaque
+  samples.flat_map(sample => sample_outline(sample))
+}
+
+proof fn one_more_sample(samples: [Sample], at: Int) {
+  require 0 <= at < samples.size
+
+  claim expected_outline(samples[..at + 1])
+    == expected_outline(samples[..at]) + sample_outline(samples[at])
+}
+
+fn one_line(text: Str) -> Text { printf.replace_control_chars(text) }
+
+fn indented(text: Str) -> List<Text> {
+  claim are_details(result)
+
+  text.lines().map(line => "  {line}")
+}
 
 fn angle_text(line: Line) -> Text { line.two_theta.to_fixed(3) }
 
@@ -35,19 +72,22 @@ fn cell_row(rank: Int, candidate: Candidate, unindexed: Int) -> List<Text> {
 }
 
 // A wrong cell often indexes an impurity by chance, so each cell's own misses are listed too.
-fn cells_text(indexing: Indexing, tolerance: F64) -> Text {
+fn cell_lines(indexing: Indexing, tolerance: F64) -> List<Text> {
+  claim are_details(result)
+
+  if indexing.cells.is_empty() { return ["No cell was found."] }
   var rows: List<List<Text>> = [
     ["#", "lattice", "a/Å", "b/Å", "c/Å", "angles/°", "V/Å³", "M20", "missed"],
   ]
 
-  var misses = ""
+  var misses = List<Text>()
   for at, candidate in indexing.cells {
     missed =
       indexing.pattern.lines.filter(line => { not refine.indexes(candidate.cell, line, tolerance) })
 
     rows.push(cell_row(at + 1, candidate, missed.size))
     if not missed.is_empty() {
-      misses.add("Cell {at + 1} misses 2θ = {missed.map(angle_text).join(", ")}\n")
+      misses.push("Cell {at + 1} misses 2θ = {one_line(missed.map(angle_text).join(", "))}")
     }
   }
 
@@ -65,56 +105,68 @@ fn cells_text(indexing: Indexing, tolerance: F64) -> Text {
   indented(unicode.format_table(rows, alignments)) + misses
 }
 
-fn unexplained_text(lines: [Line]) -> Text {
-  if lines.is_empty() { return "Lines that no cell explains: none\n" }
+fn unexplained_lines(lines: [Line]) -> List<Text> {
+  claim are_details(result)
+
+  if lines.is_empty() { return ["Lines that no cell explains: none"] }
   var rows: List<List<Text>> = [["2θ/°", "d/Å"]]
   for line in lines { rows.push([angle_text(line), line.d_spacing().to_fixed(4)]) }
-  "Lines that no cell explains:\n{indented(unicode.format_table(rows, [:right, :right]))}"
+  title: List<Text> = ["Lines that no cell explains:"]
+  title + indented(unicode.format_table(rows, [:right, :right]))
 }
 
-fn pattern_text(pattern: Pattern) -> Text {
-  count = pattern.lines.size
-  var text = "{count.with_noun("line", "lines")} at λ = {pattern.wavelength} Å\n"
-  if count < merit.lines_needed {
-    text.add("No merit: M20 needs {merit.lines_needed} lines, and this sample has {count}.\n")
-  }
+fn outcome_lines(outcome: Outcome, tolerance: F64) -> List<Text> {
+  claim are_details(result)
 
-  text
-}
-
-fn outcome_text(outcome: Outcome, tolerance: F64) -> Text {
   match outcome {
-    :indexed(indexing) => {
-      cells: Text = if indexing.cells.is_empty() {
-        "No cell was found.\n"
-      } else {
-        cells_text(indexing, tolerance)
-      }
-
-      cells + unexplained_text(indexing.unexplained)
-    }
-    :not_indexed(reason) => "Not indexed: {reason}.\n"
+    :indexed(indexing) => cell_lines(indexing, tolerance) + unexplained_lines(indexing.unexplained)
+    :not_indexed(reason) => ["Not indexed: {one_line(reason)}."]
   }
 }
 
-fn section(sample: Sample, tolerance: F64, analyze: fn(Sample, Pattern) -> Outcome) -> Text {
-  heading = "Sample: {printf.replace_control_chars(sample.name)}\n"
+fn add_pattern(edit draft: Draft, pattern: Pattern) {
+  claim outline(draft.text) == outline(old draft.text) + merit_note(pattern.lines.size)
+
+  count = pattern.lines.size
+  draft.add_details(["{count.with_noun("line", "lines")} at λ = {pattern.wavelength} Å"])
+  if count < merit.lines_needed {
+    note = "No merit: M20 needs {merit.lines_needed} lines, and this sample has {count}."
+    prove signed_decimal(20) == "20"
+    prove merit_note(count) == [note.bytes]
+    prove is_landmark(note)
+    draft.add_line(note)
+  }
+}
+
+fn add_section(
+  edit draft: Draft,
+  sample: Sample,
+  tolerance: F64,
+  analyze: fn(Sample, Pattern) -> Outcome,
+) {
+  claim outline(draft.text) == outline(old draft.text) + sample_outline(sample)
+
+  draft.add_line("Sample: {one_line(sample.name)}")
   pattern = sample.pattern() catch mistake {
-    return "{heading}{outcome_text(:not_indexed(mistake.message()), tolerance)}\n"
+    draft.add_details(outcome_lines(:not_indexed(mistake.message()), tolerance))
+    return
   }
 
-  "{heading}{pattern_text(pattern)}{outcome_text(analyze(sample, pattern), tolerance)}\n"
+  add_pattern(edit draft, pattern)
+  draft.add_details(outcome_lines(analyze(sample, pattern), tolerance))
 }
 
-fn footer(settings: Settings) -> Text {
-  """
-    Cells are ranked by de Wolff's M20, and one below 10 is doubtful. Without
-    a merit, they're ranked by how unlikely their matches are to be luck.
-    Monoclinic and triclinic cells aren't searched.
-    Trials: the first {settings.low_lines} lines, with indices up to {settings.max_index}.
-    Limits: edges up to {settings.criteria.max_edge} Å, lines within {settings.criteria.tolerance}° of 2θ.
+fn footer(settings: Settings) -> List<Text> {
+  claim are_details(result)
 
-    """
+  (max_edge, tolerance) = (settings.criteria.max_edge, settings.criteria.tolerance)
+  [
+    "Cells are ranked by de Wolff's M20, and one below 10 is doubtful. Without",
+    "a merit, they're ranked by how unlikely their matches are to be luck.",
+    "Monoclinic and triclinic cells aren't searched.",
+    "Trials: the first {settings.low_lines} lines, with indices up to {settings.max_index}.",
+    "Limits: edges up to {max_edge} Å, lines within {tolerance}° of 2θ.",
+  ]
 }
 
 // `analyze` is asked in turn about each sample whose pattern can be read.
@@ -128,17 +180,25 @@ pub fn compose(
   claim result.to.size == 1 and result.to[0].address.as_str() == report.submitter.as_str()
   claim result.cc.is_empty() and result.bcc.is_empty()
 
-  var text = ""
-  for sample in report.samples {
-    text.add(section(sample, settings.criteria.tolerance, analyze))
+  // The text names each sample once, and says of just the short ones that they have no merit.
+  claim outline(result.text) == expected_outline(report.samples)
+
+  var draft = Draft.new()
+  for at, sample in report.samples {
+    invariant outline(draft.text) == expected_outline(report.samples[..at])
+
+    add_section(edit draft, sample, settings.criteria.tolerance, analyze)
+    draft.add_line("")
+    proof one_more_sample(report.samples, at)
   }
 
+  draft.add_details(footer(settings))
   count = report.samples.size.with_noun("sample", "samples")
   smtp.Mail {
     sender: smtp.Mailbox { name: "Nightly indexing", address: sender },
     to: [smtp.Mailbox { name: "", address: report.submitter }],
-    subject: "Indexing report {printf.replace_control_chars(night)}: {count}",
-    text: text + footer(settings),
+    subject: "Indexing report {one_line(night)}: {count}",
+    text: draft.text,
     // This keeps out-of-office replies from coming back (RFC 3834).
     headers: [smtp.Header { name: "Auto-Submitted", value: "auto-generated" }],
   }

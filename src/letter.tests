@@ -17,8 +17,14 @@ fn sample_named(name: Str, positions: [TwoTheta] = []) -> Sample {
   Sample.read(name, "submitter: ann@lab.example\nwavelength: {copper}\n{lines}")
 }
 
+fn section_text(sample: Sample, analyze: fn(Sample, Pattern) -> Outcome) -> Text {
+  var draft = Draft.new()
+  add_section(edit draft, sample, 0.03, analyze)
+  draft.text + "\n"
+}
+
 fn quartz_section(positions: Size, standing: Standing) -> Text {
-  section(sample_named("quartz", quartz.positions(positions, 0.0) + [30.0]), 0.03, (_, pattern) => {
+  section_text(sample_named("quartz", quartz.positions(positions, 0.0) + [30.0]), (_, pattern) => {
     cells: List<Candidate> = [Candidate { cell: quartz.cell(), standing }]
     :indexed(Indexing { pattern, cells, unexplained: [Line.new(copper, 30.0)] })
   })
@@ -47,7 +53,7 @@ test "a sample with nineteen lines is told that it has no merit" {
 
 test "a sample with no lines is told so" {
   empty = Indexing { pattern: Pattern.new(copper, []), cells: [], unexplained: [] }
-  expect section(sample_named("s"), 0.03, (_, _) => :indexed(empty)) == """
+  expect section_text(sample_named("s"), (_, _) => :indexed(empty)) == """
     Sample: s
     0 lines at λ = 1.5406 Å
     No merit: M20 needs 20 lines, and this sample has 0.
@@ -59,7 +65,7 @@ test "a sample with no lines is told so" {
 }
 
 test "a short sample is told that it has no merit, even if its search was stopped" {
-  expect section(sample_named("s", [20.0]), 0.03, (_, _) => :not_indexed("it was stopped")) == """
+  expect section_text(sample_named("s", [20.0]), (_, _) => :not_indexed("it was stopped")) == """
     Sample: s
     1 line at λ = 1.5406 Å
     No merit: M20 needs 20 lines, and this sample has 1.

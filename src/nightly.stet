@@ -6,6 +6,7 @@ import smtp
 import tasks
 import time
 import xxh
+import ./draft
 import ./letter { Outcome }
 import ./pattern { Pattern }
 import ./queue { Queue, Skipped }
@@ -50,6 +51,18 @@ pub fn deliver(lab: Lab, night: Str, report: Report) {
   claim before smtp.Client.new(_, _, recipients, _) {
     recipients.size == 1
       and every sample in report.samples { sample.submitter.as_str() == recipients[0].as_str() }
+  }
+
+  // The text that's written for the relay lists each of them once, and says which have no merit.
+  claim before smtp.Mail.write(written, _, _, _) {
+    draft.outline(written.text) == letter.expected_outline(report.samples)
+  }
+
+  // Nobody else's pattern is searched for it.
+  claim before search.index(searched, _) {
+    any sample in report.samples {
+      sample.pattern() returns theirs and identical(theirs, searched)
+    }
   }
 
   claim if succeeds { Relay.send returned _ }
