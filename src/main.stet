@@ -13,6 +13,18 @@ import ./search
 // Nothing leaves this machine but through `deliver`, whose claim says who gets it.
 claim never uses network except [nightly.deliver]
 
+// Only `take_entry` removes a file, and only `mark_sent` writes one.
+claim never uses files except [
+  files.read,
+  io.Folder.open_to_edit,
+  io.Folder.lock,
+  Queue.take_entry,
+  Queue.mark_sent,
+  io.Folder.make_folders,
+  io.Folder.remove_folder_if_empty,
+  io.Folder.rename,
+]
+
 // Every sample is searched with the settings that the manager gave.
 claim before search.index(_, used) {
   any cli.read<Options>(_, _, _, _, _) returned options { is_as_given(used, options) }

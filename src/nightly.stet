@@ -81,7 +81,14 @@ fn warn(message: Str) {
 // Returns whether the report was sent.
 fn send_and_record(lab: Lab, queue: Queue, night: Str, report: Report) -> Bool {
   // Samples are only crossed off once the relay has accepted their report.
-  claim before Queue.mark_sent(_, _, marked) { deliver(report: marked) returned _ }
+  claim before Queue.mark_sent(_, marked_night, marked) {
+    deliver(night: marked_night, report: marked) returned _
+  }
+
+  // Then they always are, unless that fails too, and only then does this return true.
+  claim if succeeds { result == (deliver returned _) }
+  claim if succeeds and result { Queue.mark_sent(night: night, report: report) returned _ }
+  claim deliver.calls.size <= 1
 
   about = "{report.samples.size.with_noun("sample", "samples")} to {report.submitter.as_str()}"
   deliver(lab, night, report) catch NotSent(problem) {
@@ -102,6 +109,18 @@ fn warn_of(files: [Skipped]) {
 // Reports tonight's samples, and any that earlier runs left. Returns whether none is left now.
 pub fn run(lab: Lab, queue: Queue, date: time.Date) -> Bool {
   claim never uses Queue.mark_sent except [send_and_record]
+
+  // A report has all that its submitter has left of the night, as the queue was last read.
+  claim before deliver(_, night, sent) {
+    last Queue.unreported(_, read_night) returned left
+      and read_night == night
+      and sent.samples == left.samples.filter(sample => sample.is_from(sent.submitter))
+  }
+
+  // It doesn't say that all is done if a report didn't go.
+  claim if succeeds and result {
+    every send_and_record(_, _, _, _) returned is_sent { is_sent }
+  }
 
   left_waiting = queue.gather(date)
   warn_of(left_waiting)

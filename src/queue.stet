@@ -44,6 +44,20 @@ fn is_hidden(name: Str) -> Bool { name.starts_with(".") }
 
 // Returns why the entry can't be taken yet, or none once it's been moved.
 fn Queue.take_entry(self, entry: io.Entry) -> Str? {
+  // A sample is only removed if tonight already has the same bytes under its name.
+  claim before io.Folder.remove(_, removed, _) {
+    any io.Folder.read(_, path, _) returned contents {
+      path == removed and any io.Folder.read(_, other, _) returned kept {
+        other == "{gathering}/{removed}" and kept == contents
+      }
+    }
+  }
+
+  // It never replaces another.
+  claim before io.Folder.rename(_, _, target, _) {
+    last io.Folder.exists(path: target) returned false
+  }
+
   name = entry.name
   if entry.stat.kind is not :file { return "it isn't a plain file" }
   if @folder.is_open_for_writing(name) == true { return "it's still being written" }
@@ -141,11 +155,24 @@ pub fn Queue.unreported(self, night: Str) -> Unreported {
 
 // This records samples and not people, so that a file whose address is corrected still gets sent.
 pub fn Queue.mark_sent(self, night: Str, report: Report) {
+  // The record keeps the names that it had, and gains just this report's.
+  claim before io.Folder.save(_, path, contents, _) {
+    path == sent_path(night)
+      and last Queue.sent(night: night) returned earlier
+      and contents
+        == json.encode(Sent { names: earlier.names + report.samples.map(sample => sample.name) })
+  }
+
   names = @sent(night).names + report.samples.map(sample => sample.name)
   @folder.save(sent_path(night), json.encode(Sent { names }))
 }
 
 pub fn Queue.archive_if_finished(self, night: Str) {
+  // A night isn't put away while any of its samples is unreported.
+  claim before io.Folder.rename(_, _, _, _) {
+    last Queue.unreported_names(night: night) returned names and names.is_empty()
+  }
+
   if @unreported_names(night).is_empty() {
     @folder.rename("{pending}/{night}", "{reported}/{night}")
   }

@@ -88,6 +88,13 @@ pub fn Relay.send(self, mail: smtp.Mail, id: Str) {
     recipients.size == 1 and recipients[0].as_str() == mail.to[0].address.as_str()
   }
 
+  // The relay is given this mail's text, and has to have accepted it.
+  claim before smtp.Client.write_data(_, chunk, _) {
+    any Clock.now() returned now { chunk == mail.full_text(now, id) }
+  }
+
+  claim if succeeds { smtp.Client.read returned :sent }
+
   var message = ""
   mail.write(Clock.now(), id, edit message) catch e { panic("a report is a valid mail: {e}") }
 
