@@ -227,3 +227,77 @@ test "each mail lists exactly its recipient's samples" (owners: List<Person>) wi
     }
   })
 }
+
+test "a restart that fails too loses nothing, and repeats nothing that was confirmed"
+    with scenarios {
+  with_queue(small_queue, () => {
+    var confirmed = Map<Text, Int>()
+    simulate(
+      () => for _ in 0..3 {
+        stdout = run_night().stdout
+        for name in ["ann", "bo"] {
+          if stdout.contains("to {name}@") { _ = confirmed.get_or_insert(name, mail_to(name).size) }
+        }
+      }
+    )
+
+    power_loss()
+    expect run_night().exit_code == 0
+    check_reported("ann", ["a1", "a2"])
+    check_reported("bo", ["b1"])
+    for name, count in confirmed { expect mail_to(name).size == count }
+  })
+}
+
+// With only three file names, they're often used again on a later night.
+type FileName = x | y | z
+type Step = queue(Person, FileName) | run | run_while_relay_is_down | next_day | power_cut
+type Steps = List<Step> where it.size <= 20
+
+// A sample's wavelength is its number, which tells it from others of the same name.
+data Queued { owner: Person, name: FileName, number: Int }
+
+fn headings_in(mail: OutgoingCall) -> List<Text> {
+  lines = mail.body.lines()
+  var headings = List<Text>()
+  for at, line in lines {
+    if line.starts_with("Sample: ") { headings.push("{line}, {lines[at + 1]}") }
+  }
+
+  headings
+}
+
+test "over many nights, each person gets one mail for each night that has samples of theirs" (
+  steps: Steps,
+) with scenarios {
+  with_queue([("q/.keep", "")], () => {
+    _ = mail_relay_address("smtp")
+    var waiting = List<Queued>(), nights = List<List<Queued>>()
+    for at, step in steps + [Step.run] {
+      match step {
+        :queue(owner, name) => {
+          waiting.retain(queued => queued.name != name)
+          waiting.push(Queued { owner, name, number: at + 1 })
+          write_file("q/{name.name}", "submitter: {owner.name}@lab.example\nwavelength: {at + 1}")
+        }
+        :run | :run_while_relay_is_down => {
+          set_peer("smtp", if step is :run { :ok } else { :down })
+          exit_code = run_night().exit_code
+          if step is :run { expect exit_code == 0 }
+          nights.push(replace(edit waiting, []).sorted_by(queued => Int(queued.name)))
+        }
+        :next_day => move_clock(24h)
+        :power_cut => power_loss()
+      }
+    }
+
+    for person in Person.all {
+      theirs = nights.map(night => night.filter(queued => queued.owner == person))
+      expected = theirs.filter(night => not night.is_empty()).map(night => {
+        night.map(queued => "Sample: {queued.name.name}, 0 lines at λ = {queued.number} Å")
+      })
+
+      expect mail_to(person.name).map(headings_in).sorted() == expected.sorted()
+    }
+  })
+}
