@@ -30,8 +30,24 @@ pub type Pattern { pub readonly wavelength: Wavelength, pub readonly lines: List
 
 // The positions may come in any order. One that's repeated is a single line.
 pub fn Pattern.new(wavelength: Wavelength, positions: [TwoTheta]) -> Pattern {
+  // No peak is lost, and none is made up.
+  claim every position in positions {
+    any line in result.lines { line.two_theta == position }
+  }
+
+  claim every line in result.lines {
+    any position in positions { identical(line, Line.new(wavelength, position)) }
+  }
+
   var lines = List<Line>()
-  for position in positions.sorted_by(angle => angle) {
+  sorted = positions.sorted_by(angle => angle)
+  for at, position in sorted {
+    invariant every done in 0..at {
+      any line in lines { line.two_theta == sorted[done] }
+    }
+
+    invariant if lines.last() is some(previous) { at > 0 and previous.two_theta == sorted[at - 1] }
+
     if lines.last() is some(previous) and previous.two_theta >= position { continue }
     lines.push(Line.new(wavelength, position))
   }

@@ -59,11 +59,29 @@ fn parse_address(text: Str) -> smtp.Address? {
   smtp.Address.parse("{mailbox}@{(try domain).lower_ascii()}")
 }
 
+spec fn names_nobody_but(line: Str, submitter: smtp.Address?) -> Bool {
+  :submitter(written) = parse_entry(line) else return true
+  parse_address(written) is some(named)
+    and submitter is some(known)
+    and named.as_str() == known.as_str()
+}
+
 pub fn Sample.read(name: Str, contents: [u8]) -> Sample {
+  // The file names this submitter, and nobody else.
+  claim if succeeds {
+    result.name == name and any line in result.text.lines() { parse_entry(line) is :submitter(_) }
+  }
+
+  claim if succeeds {
+    every line in result.text.lines() { names_nobody_but(line, result.submitter) }
+  }
+
   // Instruments write byte-order marks, and comments in old encodings.
   text: Text = contents.utf8_lossy().trim_prefix("\u{feff}")
   var submitter: smtp.Address? = none
-  for line in text.lines() {
+  for at, line in text.lines() {
+    invariant every done in 0..at { names_nobody_but(text.lines()[done], submitter) }
+
     :submitter(written) = parse_entry(line) else continue
     address = parse_address(written) else fail Unowned.bad_address
     if submitter is some(earlier) and earlier.as_str() != address.as_str() {

@@ -46,3 +46,48 @@ test "a position is one number between 0 and 180" {
   bad = each("0", "180", "-5", "nan", "inf", "1e999", "20,5", "20.5 100", "unit: d")
   expect positions_in("wavelength: 1\n10\n{bad}") fails Mistake.bad_position(4)
 }
+
+table Who | written: Str       | address: Str {
+  ann     | "ann@lab.example"  | "ann@lab.example"
+  loud    | "ann@LAB.example"  | "ann@lab.example"
+  capital | "Ann@lab.example"  | "Ann@lab.example"
+  bo      | "bo#2@lab.example" | "bo#2@lab.example"
+}
+
+// A peak is in thousandths of a degree. A comment may name anyone, and that mustn't count.
+type Peak = Int where 1 <= it <= 179_999
+type Row = submitter(Who) | peak(Peak) | comment(Who) | blank
+
+test "a file reads as it was written, whatever its order, comments and line endings" (
+  rows: List<(Row, Who?)>,
+  ends_in_crlf: Bool,
+) {
+  var text = "wavelength: 1.54", people = Set<Text>(), peaks = Set<Int>()
+  for (row, remark) in rows {
+    text.add(if ends_in_crlf { "\r\n" } else { "\n" })
+    match row {
+      :submitter(who) => {
+        text.add("submitter: {who.written}")
+        people.add(who.address)
+      }
+      :peak(peak) => {
+        text.add("{peak / 1000}.{(peak % 1000).zero_pad(3)}")
+        peaks.add(peak)
+      }
+      :comment(who) => text.add("#submitter: {who.written}")
+      :blank => {}
+    }
+
+    if remark is some(who) { text.add(" # submitter: {who.written}") }
+  }
+
+  match people.keys() {
+    [] => expect submitter_of(text) fails Unowned.no_submitter
+    [only] => {
+      expect submitter_of(text) == only
+      expect Sample.read("s", text).pattern().lines.map(line => F64(line.two_theta))
+        == peaks.keys().sorted().map(peak => F64(peak) / 1000.0)
+    }
+    else => expect submitter_of(text) fails Unowned.two_submitters
+  }
+}
