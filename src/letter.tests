@@ -45,6 +45,49 @@ test "a section has the cells, their merit and the unexplained lines" {
     """
 }
 
+test "cells keep their order, and each has its own edges, merit and misses" {
+  // These are the first cell's 001, the second's 110 and two strays.
+  sample = sample_named("mix", [9.533, 23.0, 31.608, 33.0])
+  box = Candidate {
+    cell: Crystal.new(:orthorhombic_p, 4100, 4400, 9270).cell(),
+    standing: :merit(41.0),
+  }
+
+  cube = Candidate { cell: Crystal.new(:cubic_i, 4000, 4000, 4000).cell(), standing: :merit(9.5) }
+  text = section_text(sample, (_, pattern) => {
+    :indexed(Indexing {
+      pattern,
+      cells: [box, cube],
+      unexplained: [pattern.lines[1], pattern.lines[3]],
+    })
+  })
+
+  expect text.lines()[3..] == [
+    "  #  lattice            a/Å     b/Å     c/Å  angles/°    V/Å³   M20  missed",
+    "  1  orthorhombic P  4.1000  4.4000  9.2700  90 90 90  167.23  41.0       3",
+    "  2  cubic I         4.0000  4.0000  4.0000  90 90 90   64.00   9.5       3",
+    "Cell 1 misses 2θ = 23.000, 31.608, 33.000",
+    "Cell 2 misses 2θ = 9.533, 23.000, 33.000",
+    "Lines that no cell explains:",
+    "    2θ/°     d/Å",
+    "  23.000  3.8637",
+    "  33.000  2.7122",
+    "",
+  ]
+}
+
+test "a mistake in a file is explained, with its line" {
+  (body, reason) = each(
+    ("20", "the file has no wavelength line"),
+    ("wavelength: Cu", "line 2 isn't a wavelength from 0.01 to 100 Å"),
+    ("wavelength: 1\nwavelength: 2", "line 3 gives a second wavelength"),
+  )
+
+  sample = Sample.read("s", "submitter: ann@lab.example\n{body}")
+  expect section_text(sample, (_, _) => panic("there's no pattern to search"))
+    == "Sample: s\nNot indexed: {reason}.\n\n"
+}
+
 test "a sample with nineteen lines is told that it has no merit" {
   text = quartz_section(18, :no_merit(40.0))
   expect text.contains("\nNo merit: M20 needs 20 lines, and this sample has 19.\n")

@@ -99,6 +99,33 @@ test "--max-edge and --cells limit the cells that are listed" with scenarios {
   })
 }
 
+// Returns the angles on the line that starts with `label`.
+fn angles_after(report: Str, label: Str) -> List<Text> {
+  rest = report.lines().filter_map(line => line.strip_prefix(label)).first() else return []
+  rest.split_text(", ").map(angle => "{angle}")
+}
+
+test "the email's cells go best first, and its unexplained lines are those that they all miss"
+    with scenarios {
+  strays = "12.5\n19.301\n26.0\n29.4\n57.0\n"
+  with_queue([("q/cube", sample_file("ann", 22) + strays)], () => {
+    expect run_night("--cells 3 --max-edge 12").exit_code == 0
+    report = mail_to("ann")[0].body
+
+    rows = report.lines().filter(line => line.contains("  90 90 ")).map(line => line.words().list())
+    merits = rows.map(row => row[10].to_float() else panic("it's a merit"))
+    expect merits.size == 3 and merits[0] >= merits[1] >= merits[2] and merits[0] > merits[2]
+
+    misses = [1, 2, 3].map(rank => angles_after(report, "Cell {rank} misses 2θ = "))
+    missed_by_all = misses[0].filter(angle => misses.all(theirs => theirs.has(angle)))
+    expect 0 < missed_by_all.size < misses[0].size
+
+    table_text = report.cut_text("d/Å").1 else panic("some lines are unexplained")
+    unexplained = table_text.lines().filter(line => line.starts_with("  "))
+    expect unexplained.map(line => "{line.words().list()[0]}") == missed_by_all
+  })
+}
+
 test "wrong options and a missing queue end the run with 2" with scenarios {
   with_queue([], () => {
     expect run_night()
