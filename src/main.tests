@@ -328,3 +328,67 @@ test "over many nights, each person gets one mail for each night that has sample
     }
   })
 }
+
+test "a damaged record stops the run before anything is sent twice" with scenarios {
+  with_queue(small_queue, () => {
+    write_file("q/a3", "no submitter, so the night stays pending")
+    expect run_night().exit_code == 1
+    write_file("q/pending/2027-03-01/.sent", "[")
+
+    since = checkpoint()
+    expect run_night() == CommandResult {
+      exit_code: 2,
+      stderr: "nightly-index: pending/2027-03-01/.sent is damaged\n",
+    }
+
+    expect since.outgoing_calls("MAIL").is_empty()
+  })
+}
+
+test "an odd name is listed once, and isn't sent again" with scenarios {
+  (name, shown) = each(
+    (`a "b" \c `, `a "b" \c `),
+    ("x\r\nNo merit: none", "x\u{fffd}\u{fffd}No merit: none"),
+    ("é\u{2028}Sample: b", "é\u{fffd}Sample: b"),
+  )
+
+  with_queue([("q/{name}", "submitter: ann@lab.example"), ("q/unowned", "")], () => {
+    for _ in 0..2 { expect run_night().exit_code == 1 }
+    expect mail_to("ann").map(samples_in) == [[shown]]
+  })
+}
+
+table AddressPiece | text: Str {
+  letter           | "a"
+  long             | "abcdefghijklmnopqrstuvwxyz01234"
+  dot              | "."
+  hyphen           | "-"
+  underscore       | "_"
+  plus             | "+"
+  quote            | "'"
+  accent           | "é"
+  bracketed        | "[1.2]"
+}
+
+type AddressPart = List<AddressPiece> where 1 <= it.size <= 4
+
+test "no address can stop the run, or draw someone else's samples" (
+  mailbox: AddressPart,
+  domain: AddressPart,
+) with scenarios {
+  [before_at, after_at] =
+    [mailbox, domain].map(part => part.map(piece => piece.text).join("")) else panic("two parts")
+  with_queue(small_queue, () => {
+    write_file("q/a0", "submitter: {before_at}@{after_at}")
+    since = checkpoint()
+    result = run_night()
+    expect mail_to("ann").map(samples_in) == [["a1", "a2"]]
+    expect mail_to("bo").map(samples_in) == [["b1"]]
+    if result.exit_code == 0 {
+      expect since.outgoing_calls("MAIL").map(samples_in) == [["a0"], ["a1", "a2"], ["b1"]]
+    } else {
+      expect result.exit_code == 1
+      expect result.stderr.contains("a0 isn't reported: its submitter isn't one email address")
+    }
+  })
+}

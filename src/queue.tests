@@ -1,3 +1,4 @@
+import file_details
 import system { FakeDisk }
 
 fn disk_with(names: [Str]) -> FakeDisk {
@@ -67,4 +68,17 @@ test "a damaged record isn't taken to mean that nothing was sent" {
   _ = queue.gather(today())
   io.save("q/pending/2027-03-01/.sent", "[")
   expect queue.unreported("2027-03-01") fails DamagedRecord { .. }
+}
+
+test "a sample that can't be read keeps its night pending, and is reported once it can be" {
+  queue = Queue.open("q")
+  _ = queue.gather(today())
+  file_details.chmod("q/pending/2027-03-01/ann", 0)
+  left = queue.unreported("2027-03-01")
+  expect left.skipped == [Skipped { path: "pending/2027-03-01/ann", reason: "access is denied" }]
+
+  queue.mark_sent("2027-03-01", report.by_submitter(left.samples)[0])
+  queue.archive_if_finished("2027-03-01")
+  file_details.chmod("q/pending/2027-03-01/ann", 0o644)
+  expect unreported_names(queue) == ["ann"]
 }
