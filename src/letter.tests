@@ -76,6 +76,27 @@ test "cells keep their order, and each has its own edges, merit and misses" {
   ]
 }
 
+type Count = Int where 1 <= it <= 100
+
+test "every cell and unexplained line gets a row, however many there are" (
+  cell_count: Count,
+  stray_count: Count,
+) {
+  cells = List.filled_by(cell_count, i => {
+    Candidate { cell: quartz.cell(), standing: :merit(F64(500 - i)) }
+  })
+
+  strays: List<TwoTheta> = List.filled_by(stray_count, i => 5.0 + F64(i) / 10.0)
+  text = section_text(sample_named("s", strays), (_, pattern) => {
+    :indexed(Indexing { pattern, cells, unexplained: pattern.lines })
+  })
+
+  rows = text.lines().filter(line => line.starts_with("  ")).map(line => line.words().list())
+  expect rows[1..=cell_count].map(row => "{row[0]} {row[10]}")
+    == List.filled_by(cell_count, i => "{i + 1} {500 - i}.0")
+  expect rows[cell_count + 2..].map(row => "{row[0]}") == strays.map(angle => angle.to_fixed(3))
+}
+
 test "a mistake in a file is explained, with its line" {
   (body, reason) = each(
     ("20", "the file has no wavelength line"),

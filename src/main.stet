@@ -30,6 +30,10 @@ claim before search.index(_, used) {
   any cli.read<Options>(_, _, _, _, _) returned options { is_as_given(used, options) }
 }
 
+claim before nightly.analyze(_, _, _, time_limit) {
+  any cli.read<Options>(_, _, _, _, _) returned options { time_limit == options.time_limit }
+}
+
 type MaxIndex = Int where 1 <= it <= 9
 type LowLines = Int where 3 <= it <= 20
 type CellCount = Int where it >= 1

@@ -34,3 +34,10 @@ test "a cell that matches no line is dropped" {
   cell = Crystal.new(:cubic_p, 8000, 8000, 8000).cell()
   expect refine(cell, Pattern.new(copper, [5.0, 6.0, 7.0]).lines, criteria) is none
 }
+
+test "a cell that refines past the longest edge is dropped" {
+  lines = Crystal.new(:cubic_p, 8000, 8000, 8000).pattern(12, 0.0).lines
+  trial = Crystal.new(:cubic_p, 7998, 7998, 7998).cell()
+  expect refine(trial, lines, Criteria { ..criteria, max_edge: 7.999 }) is none
+  expect refine(trial, lines, Criteria { ..criteria, max_edge: 8.001 }) is not none
+}

@@ -158,6 +158,13 @@ test "the first cell is the best of all the trials" (mixture: Mixture) {
   check_best_is_first(mixture.pattern(), mixture.settings())
 }
 
+test "the last triple is tried too" {
+  // Only the last three of the seven low lines are the crystal's.
+  crystal = Crystal.new(:cubic_p, 4000, 4000, 4000)
+  pattern = Pattern.new(copper, crystal.positions(12, 0.005) + [11.3, 13.9, 16.1, 19.7])
+  expect index(pattern, settings(1, low_lines: 7)).cells[0].cell.is_same_as(crystal.cell())
+}
+
 test "the best cell outlasts the batches of a triple that gives many" {
   pattern = Crystal.new(:cubic_p, 6000, 6000, 6000).pattern(6, 0.005)
   wide = Settings {

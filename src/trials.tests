@@ -1,5 +1,6 @@
 import random
 import ./crystals { Crystal, copper, two_theta }
+import ./pattern { TwoTheta }
 
 const criteria = Criteria { tolerance: 0.03, max_edge: 30.0 }
 
@@ -51,4 +52,18 @@ test "any three lines within the bound give their crystal's cell, if they fix it
   pattern = Pattern.new(copper, angles)
   if pattern.lines.size < 3 or fit.solve() is none { return }
   expect trial_cells(lattice, pattern, 2).any(cell => cell.is_same_as(crystal.cell()))
+}
+
+test "the largest indices are tried for each of the three lines" {
+  crystal = Crystal.new(:orthorhombic_p, 6130, 7410, 9270)
+  indices = [Miller { h: 3, k: 2, l: 3 }, Miller { h: 3, k: 3, l: 2 }, Miller { h: 3, k: 3, l: 3 }]
+  pattern = Pattern.new(copper, indices.map(index => two_theta(crystal.cell().form.q(index))))
+  expect trial_cells(:orthorhombic_p, pattern, 3).any(cell => cell.is_same_as(crystal.cell()))
+}
+
+test "three lines that disagree give no trial" {
+  moved = each(0..3)
+  var positions: [TwoTheta; 3] = [28.442, 47.303, 56.122]
+  positions[moved] += 0.08
+  expect trial_cells(:cubic_f, Pattern.new(copper, positions), 3).is_empty()
 }
