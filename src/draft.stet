@@ -48,15 +48,13 @@ proof fn one_more_line(text: [u8], line: [u8]) {
 
   claim outline(text + line + "\n") == outline(text) + if is_landmark(line) { [line] } else { [] }
 
-  parts_join(line, '\n', "")
   prove (line + "\n").parts('\n') == [line, ""]
   prove outline(line + "\n") == if is_landmark(line) { [line] } else { [] }
+
   if text.size > 0 {
     earlier = text[..text.size - 1]
     prove text == earlier + "\n"
-    parts_join(earlier, '\n', "")
     parts_join(earlier, '\n', line + "\n")
     prove outline(text) == outline(earlier)
-    prove outline(text + line + "\n") == outline(earlier) + outline(line + "\n")
   }
 }

@@ -37,7 +37,6 @@ fn best_from_triple(triple: Triple, pattern: Pattern, settings: Settings) -> Lis
         is_refined_trial(candidate.cell, triple, pattern, settings)
       }
 
-      prove trials.is_trial(trial, triple, settings.max_index, criteria)
       cell = refine.refine(trial, pattern.lines, criteria) else return
       found.push(Candidate.new(cell, pattern, criteria.tolerance))
       if found.size - batch_size >= settings.cell_count {
