@@ -17,11 +17,14 @@
 - A night is one run's worth of samples, named by the local date. A second run on a date that finds new samples makes `DATE.2`, with reports of its own. So a sample that's queued between a crash and the restart comes in a second email.
 - A report that couldn't be sent goes out in a later run, as its own email, and isn't merged with that night's.
 - Two addresses are one submitter if they differ only in the case of the domain. `Ann@` and `ann@` are two people. Addresses are ASCII.
-- A file without exactly one valid submitter is mailed to nobody. It stays in `pending/`, and each run tells the manager. Any other mistake in a file is explained in its submitter's report.
+- A file without exactly one valid submitter is mailed to nobody. It stays in `pending/`, and each run tells the manager. Any other mistake in a file is explained in its submitter's report, in place of the line count and any note about the merit.
 - Folders, links and files that the system knows are open for writing stay in the queue.
 - Lines are sorted by angle, so the first twenty are the lowest. A position that's repeated is one line. There's no zero-point correction.
+- A control character in a sample's name is shown as `�` in the email.
+- A damaged `.sent` record stops the run with exit code 2, so later nights wait until it's mended.
 - A wavelength is 0.01 to 100 Å.
 - A trial is dropped if its three lines disagree, or if it has an edge above `--max-edge` before or after refinement.
+- `--tolerance` is turned into Q by the slope at the observed line. At the default, that's right to 0.2% from 10° to 170°. At 1°, it's 10% off for a line at 5°.
 - N20 counts the different lines that the centering allows, up to the twentieth observed line or the calculated line nearest to it, whichever is higher. Glide planes and screw axes aren't considered.
 - A perfect fit has a large but finite M20, since the mean discrepancy counts as at least Q20 / 10⁷.
 - Cells of one lattice whose edges agree within 0.2% are listed once. A tie goes to the higher symmetry.

@@ -34,18 +34,29 @@ The run moves the samples to `pending/DATE/` in the queue, and from there to `re
 If a run dies, start it again. It sends what's left. A report that was on its way at that moment may arrive twice, with the same Message-ID.
 
 ## What's proved, and what's tested
-Proved:
-- A mail has one recipient, who is the submitter of every sample in its report, and nothing else uses the network. Reading the submitter from a file is only tested.
-- A night's samples are grouped into one report for each submitter, with each of their samples once. Collecting the files and writing the email's text are only tested.
-- The run only records samples as sent after the function that sends their report has succeeded. That it only succeeds when the relay accepts is tested.
-- Each trial uses three different lines from among the low-angle ones, and no Miller index above the search's bound.
-- A cell gets a merit exactly when its sample has twenty lines or more, and no line after the twentieth affects the merit of a given cell. The formula is only tested.
-- Cells with a merit are listed from highest to lowest, and making a shortlist never drops the highest.
+Proved, about the mail:
+- A mail has one recipient, who is the submitter of every sample in its report, and nothing else uses the network. No other sample's lines are searched for it.
+- A file's submitter is the one that all its submitter lines name. Recognizing such a line, and its address, is only tested.
+- A night's samples are grouped into one report for each submitter, with each of their samples once. Collecting the files is only tested.
+- The text that's given to the relay has one "Sample:" line for each of the report's samples, and no others. Before the next comes a "No merit:" line exactly when the sample's peaks can be read and number under twenty. Reading the peaks, and the rest of the text, are only tested.
+
+Proved, about the cells. A search that found none would meet these too, so finding them is only tested:
+- Every search uses the options that the manager gave.
+- Each listed cell comes from a trial on three different lines among the first `--low-lines`, with no Miller index above `--max-index`. Solving for the trial's cell is only tested.
+- The last fit of each listed cell is offered all of the sample's lines, and takes every one that's indexed at that point. The least squares are only tested.
+- A listed cell has a merit exactly when its sample has twenty lines or more. It's that cell's own, and no line after the twentieth affects the merit of a given cell. The formula is only tested.
+- The search returns its cells best first, and making a shortlist never drops the best.
+- A line is called unexplained only if no listed cell indexes it, and every other line is indexed by one. Whether one cell indexes one line is only tested.
+
+Proved, about the queue. These are about one run's calls, so what survives a crash is only tested:
+- Samples are only recorded as sent once the relay has accepted their report, and then they are, unless the record can't be saved. The record keeps the names that it had.
+- A queued file is only deleted if tonight's folder has the same bytes under its name, and a night is only archived once its record shows nothing left to send.
 
 Tested:
-- Calculated lines, against the textbook formulas, and M20, against values worked by hand.
-- Refinement and the search, on a pattern for each lattice, and on quartz, barite and silicon.
-- The unexplained lines, the note that there's no merit, and the order of cells that have none.
-- Restarts, by simulating kills, power cuts, disk errors and a failing relay, and two runs at once.
+- Calculated lines, M20 and the unexplained lines, against the textbook formulas on generated crystals, and M20 against values worked by hand.
+- Refinement and the search, on a pattern for each lattice, and on quartz, barite and silicon. On small searches, no trial is skipped and the first cell is the best of them all.
+- Reading generated files, odd names and addresses, and the email's rows, misses and unexplained lines.
+- Many nights in a row against a plain list, with reused names and a relay that's down.
+- Restarts, by simulating kills, power cuts, disk errors and a failing relay, in up to three runs in a row, and two runs at once.
 
 Checked at run time: the ranges of the options and of the numbers in a file, and arithmetic and indexes that the compiler couldn't prove safe. If one of those fails during a search, the sample's report says that it was stopped.
