@@ -48,7 +48,7 @@ Proved, about the cells. A search that found none would meet these too, so findi
 - The search returns its cells best first, and making a shortlist never drops the best.
 - A line is called unexplained only if no listed cell indexes it, and every other line is indexed by one. Whether one cell indexes one line is only tested.
 
-Proved, about the queue. These are about one run's calls, so what survives a crash is only tested:
+Proved, about the queue. These are about one run's calls, and a run that sent nothing would meet them. That every report goes, and what survives a crash, are only tested:
 - Samples are only recorded as sent once the relay has accepted their report, and then they are, unless the record can't be saved. The record keeps the names that it had.
 - A queued file is only deleted if tonight's folder has the same bytes under its name, and a night is only archived once its record shows nothing left to send.
 
