@@ -1,4 +1,5 @@
 import ./crystals { Crystal, copper }
+import ./form { Form }
 import ./lattice { Lattice }
 import ./pattern { Pattern }
 
@@ -40,4 +41,18 @@ test "a cell that refines past the longest edge is dropped" {
   trial = Crystal.new(:cubic_p, 7998, 7998, 7998).cell()
   expect refine(trial, lines, Criteria { ..criteria, max_edge: 7.999 }) is none
   expect refine(trial, lines, Criteria { ..criteria, max_edge: 8.001 }) is not none
+}
+
+test "a line within the tolerance is indexed, even at an electron's small angles" {
+  // These are the first lines of a cube with an 8 Å edge, and one that's 0.028° below the first.
+  pattern = Pattern.new(0.0251, [0.1518, 0.1798, 0.2542, 0.3114, 0.3595, 0.402, 0.4403])
+  cube = Crystal.new(:cubic_p, 8000, 8000, 8000).cell()
+  expect pattern.lines.all(line => indexes(cube, line, 0.03))
+}
+
+test "a line beyond the tolerance isn't indexed, however wide that is" {
+  // The cube's first line is at 5.045°, and its second at 7.138°.
+  cube = Cell.new(:cubic_p, Form { hh: 0.003265, kk: 0.003265, ll: 0.003265 }, 30.0)
+    else panic("its edge is 17.5 Å")
+  expect not indexes(cube, Line.new(copper, 6.09), 1.0)
 }
