@@ -1,7 +1,7 @@
-import ./crystals { Crystal, copper }
+import ./crystals { Crystal, Edge, copper }
 import ./form { Form }
 import ./lattice { Lattice }
-import ./pattern { Pattern }
+import ./pattern { Pattern, TwoTheta }
 
 const criteria = Criteria { tolerance: 0.03, max_edge: 30.0 }
 
@@ -55,4 +55,42 @@ test "a line beyond the tolerance isn't indexed, however wide that is" {
   cube = Cell.new(:cubic_p, Form { hh: 0.003265, kk: 0.003265, ll: 0.003265 }, 30.0)
     else panic("its edge is 17.5 Å")
   expect not indexes(cube, Line.new(copper, 6.09), 1.0)
+}
+
+table Source  | wavelength: F64 {
+  electrons   | 0.0251
+  synchrotron | 0.4
+  tube        | 1.5406
+  neutrons    | 4.0137
+}
+
+// An angle up to 1°, in thousandths.
+type Step = Int where 1 <= it <= 1000
+
+test "a line is indexed just when the cell has one within the tolerance, at any angle" (
+  lattice: Lattice,
+  edges: [Edge; 3],
+  source: Source,
+  place: Step,
+  step: Step,
+) {
+  crystal = Crystal.new(lattice, edges[0], edges[1], edges[2])
+  (wavelength, tolerance) = (source.wavelength, F64(step) / 1000.0)
+  sines = crystal.q_values(2.5).map(q => wavelength * q.sqrt() / 2.0).filter(sine => sine <= 1.0)
+  angles = sines.map(sine => 2.0 * sine.asin().to_degrees())
+  if angles.is_empty() { return }
+
+  // The observed lines are on both sides of a calculated one, just inside and outside its reach.
+  for calculated in [angles[0], angles[place % min(angles.size, 20)], angles[angles.size - 1]] {
+    for reach in [-1.001, -0.999, 0.999, 1.001] {
+      observed = TwoTheta.of(calculated + reach * tolerance) else continue
+
+      // The list of calculated lines has to go on past this one's reach, or to the end.
+      if wavelength < 2.0 and observed + tolerance > angles[angles.size - 1] { continue }
+
+      gap = angles.map(angle => (angle - observed).abs()).min_by(each => each) else panic("some")
+      if gap.is_near(tolerance, 1e-9) { continue }
+      expect indexes(crystal.cell(), Line.new(wavelength, observed), tolerance) == (gap < tolerance)
+    }
+  }
 }

@@ -109,11 +109,10 @@ test "a line is unexplained just when the textbook puts no listed cell's line ne
     gaps = indexing.cells.map(found => Crystal.of(found.cell).degrees_from(line.two_theta))
     gap = gaps.min_by(each => each) else F64.infinity()
 
-    // The search turns the tolerance into Q by a slope, which is right to 1% at these angles.
     if indexing.unexplained.has(line) {
-      expect gap > 0.99 * tolerance
+      expect gap > tolerance - 1e-9
     } else {
-      expect gap < 1.01 * tolerance
+      expect gap < tolerance + 1e-9
     }
   }
 }
