@@ -24,7 +24,6 @@
 - A damaged `.sent` record stops the run with exit code 2, so later nights wait until it's mended.
 - A wavelength is 0.01 to 100 Å.
 - A trial is dropped if its three lines disagree, or if it has an edge above `--max-edge` before or after refinement.
-- `--tolerance` is turned into Q by the slope at the observed line. At the default, that's right to 0.2% from 10° to 170°. At 1°, it's 10% off for a line at 5°.
 - N20 counts the different lines that the centering allows, up to the twentieth observed line or the calculated line nearest to it, whichever is higher. Glide planes and screw axes aren't considered.
 - A perfect fit has a large but finite M20, since the mean discrepancy counts as at least Q20 / 10⁷.
 - Cells of one lattice whose edges agree within 0.2% are listed once. A tie goes to the higher symmetry.

@@ -7,19 +7,36 @@ pub type Wavelength = F64 where 0.01 <= it <= 100.0
 pub type TwoTheta = F64 where 0.0 < it < 180.0
 
 // `q` is 1/d², in 1/Å². `q_per_degree` is how fast it grows with 2θ at this line.
-pub data Line { two_theta: TwoTheta, q: F64, q_per_degree: F64 }
+pub data Line { wavelength: Wavelength, two_theta: TwoTheta, q: F64, q_per_degree: F64 }
+
+fn q_at(wavelength: Wavelength, two_theta: F64) -> F64 {
+  inverse_d = 2.0 * (two_theta / 2.0).to_radians().sin() / wavelength
+  inverse_d * inverse_d
+}
 
 pub fn Line.new(wavelength: Wavelength, two_theta: TwoTheta) -> Line {
-  inverse_d = 2.0 * (two_theta / 2.0).to_radians().sin() / wavelength
   q_per_radian = 2.0 * two_theta.to_radians().sin() / (wavelength * wavelength)
-  Line { two_theta, q: inverse_d * inverse_d, q_per_degree: q_per_radian.to_radians() }
+  Line {
+    wavelength,
+    two_theta,
+    q: q_at(wavelength, two_theta),
+    q_per_degree: q_per_radian.to_radians(),
+  }
 }
 
 pub fn Line.d_spacing(self) -> F64 { 1.0 / @q.sqrt() }
 
-// Returns whether a calculated line at `q` is within `tolerance` degrees of this one.
-pub fn Line.is_near(self, q: F64, tolerance: F64) -> Bool {
-  (q - @q).abs() <= tolerance * @q_per_degree
+// A range of Q.
+pub data Window { low: F64, high: F64 }
+
+pub fn Window.has(self, q: F64) -> Bool { @low <= q <= @high }
+
+// Returns where a calculated line has to be, to be within `tolerance` degrees of this one.
+pub fn Line.window(self, tolerance: F64) -> Window {
+  Window {
+    low: q_at(@wavelength, max(@two_theta - tolerance, 0.0)),
+    high: q_at(@wavelength, min(@two_theta + tolerance, 180.0)),
+  }
 }
 
 pub type Pattern { pub readonly wavelength: Wavelength, pub readonly lines: List<Line> }
@@ -63,8 +80,8 @@ test "the tolerance is in degrees, at any angle" {
   angle = each(10.0, 90.0, 150.0)
   side = each(-1.0, 1.0)
   line = Line.new(1.5406, angle)
-  expect line.is_near(Line.new(1.5406, angle + side * 0.029).q, 0.03)
-  expect not line.is_near(Line.new(1.5406, angle + side * 0.031).q, 0.03)
+  expect line.window(0.03).has(Line.new(1.5406, angle + side * 0.029).q)
+  expect not line.window(0.03).has(Line.new(1.5406, angle + side * 0.031).q)
 }
 
 test "positions are sorted, and a repeat is one line" {

@@ -16,7 +16,7 @@ pub data Candidate { cell: Cell, standing: Standing }
 // lines won't do, because a large wrong cell that covers an impurity would beat the right one.
 fn evidence(cell: Cell, pattern: Pattern, tolerance: F64) -> Evidence {
   last = pattern.lines.last() else panic("a cell comes from three lines")
-  predicted = cell.count_lines_up_to(last.q + tolerance * last.q_per_degree)
+  predicted = cell.count_lines_up_to(last.window(tolerance).high)
   lucky_match = 1.0 - (-2.0 * tolerance * F64(predicted) / last.two_theta).exp()
 
   // Each free parameter can be made to fit one line.

@@ -1,6 +1,7 @@
 // Refines a trial cell against all the observed lines.
 import ./cell { Cell }
 import ./fit { Fit }
+import ./form { Miller }
 import ./pattern { Line }
 
 // What a cell has to meet. It indexes a line that it predicts within `tolerance` degrees of 2θ, and
@@ -12,11 +13,23 @@ const first_stage_lines = 10
 // A right cell settles in two or three passes. A wrong one may swap lines back and forth forever.
 const max_passes = 8
 
-pub fn indexes(cell: Cell, line: Line, tolerance: F64) -> Bool {
-  line.is_near(cell.nearest_line(line.q).q, tolerance)
+// Returns the indices of a calculated line within the tolerance, and of the nearest if that is.
+fn index_of(cell: Cell, line: Line, tolerance: F64) -> Miller? {
+  window = line.window(tolerance)
+  nearest = cell.nearest_line(line.q)
+  if window.has(nearest.q) { return nearest.index }
+
+  // Q isn't linear in 2θ, so the window is wider on one side, and a farther line may be in it.
+  if (nearest.q - line.q).abs() > max(line.q - window.low, window.high - line.q) { return none }
+  central = cell.nearest_line((window.low + window.high) / 2.0)
+  if window.has(central.q) { central.index } else { none }
 }
 
-// Gives each line the indices of the nearest calculated one, and fits a cell to those that match.
+pub fn indexes(cell: Cell, line: Line, tolerance: F64) -> Bool {
+  index_of(cell, line, tolerance) is not none
+}
+
+// Fits a cell to the lines that this one indexes.
 fn refit(cell: Cell, lines: [Line], criteria: Criteria) -> Cell? {
   // Every line that the cell indexes goes into the fit, and no other does.
   claim every line in lines {
@@ -29,8 +42,7 @@ fn refit(cell: Cell, lines: [Line], criteria: Criteria) -> Cell? {
 
   var fit = Fit.new(cell.lattice.system)
   for line in lines {
-    nearest = cell.nearest_line(line.q)
-    if line.is_near(nearest.q, criteria.tolerance) { fit.add(line, nearest.index) }
+    if index_of(cell, line, criteria.tolerance) is some(index) { fit.add(line, index) }
   }
 
   Cell.new(cell.lattice, try fit.solve(), criteria.max_edge)

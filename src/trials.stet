@@ -63,7 +63,7 @@ fn trial_cell(lattice: Lattice, triple: Triple, indices: [Miller; 3], criteria: 
 
   // With fewer than three parameters, the lines may disagree.
   for i in 0..3 {
-    if not triple.lines[i].is_near(form.q(indices[i]), criteria.tolerance) { return none }
+    if not triple.lines[i].window(criteria.tolerance).has(form.q(indices[i])) { return none }
   }
 
   // The same indices in another order give this cell in its standard setting.
