@@ -174,3 +174,9 @@ test "the best cell outlasts the batches of a triple that gives many" {
   expect all_candidates(pattern, wide).size > batch_size + wide.cell_count
   check_best_is_first(pattern, wide)
 }
+
+test "a calculated cube with a stray line is listed as cubic first" {
+  crystal = Crystal.new(:cubic_i, 5741, 5741, 5741)
+  pattern = Pattern.new(copper, crystal.positions(22, 0.0) + [27.123])
+  expect index(pattern, settings(2, cell_count: 1)).cells[0].cell.lattice.system == :cubic
+}
