@@ -180,3 +180,15 @@ test "a calculated cube with a stray line is listed as cubic first" {
   pattern = Pattern.new(copper, crystal.positions(22, 0.0) + [27.123])
   expect index(pattern, settings(2, cell_count: 1)).cells[0].cell.lattice.system == :cubic
 }
+
+test "rounding error never puts a cell above an equally good one of higher symmetry" {
+  crystal = Crystal.new(each(Lattice.all), each(5130, 7574), 8410, 9270)
+  pattern = Pattern.new(copper, crystal.positions(22, 0.0) + [27.123])
+  cells = index(pattern, settings(2, cell_count: 10)).cells
+  for at in 1..cells.size {
+    (above, below) = (cells[at - 1], cells[at])
+    if above.standing is :merit(higher) and below.standing is :merit(lower) {
+      expect higher > lower * (1.0 + 1e-10) or Int(above.cell.lattice) <= Int(below.cell.lattice)
+    }
+  }
+}
