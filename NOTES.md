@@ -26,7 +26,7 @@
 - A trial is dropped if its three lines disagree, or if it has an edge above `--max-edge` before or after refinement.
 - N20 counts the different lines that the centering allows, up to the twentieth observed line or the calculated line nearest to it, whichever is higher. Glide planes and screw axes aren't considered.
 - A perfect fit has a large but finite M20, since the mean discrepancy counts as at least Q20 / 10⁷.
-- Cells of one lattice whose edges agree within 0.2% are listed once. A tie goes to the higher symmetry.
+- Cells of one lattice whose edges agree within 0.2% are listed once. Merits are rounded to eight digits, and a tie goes to the higher symmetry.
 - A sample with 3 to 19 lines still gets cells, ranked by how unlikely their matches are to be luck. One with fewer gets none.
 - "No cell explains" means none of the cells that the report lists. Each cell's own misses are listed too.
 - A sample whose search passes `--time-limit` (an hour of CPU time) is reported as not indexed, and isn't tried again. If it's short, it's told that it has no merit too.

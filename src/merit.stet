@@ -8,6 +8,13 @@ pub const lines_needed = 20
 // discrepancy counts as at least this much of Q20, which is far below any measurement's error.
 const least_discrepancy = 1e-7
 
+// Two settings of one lattice have the same merit, but for rounding error near the twelfth digit.
+// Keeping eight digits makes that a tie.
+fn without_noise(merit: F64) -> F64 {
+  scale = F64(10.0).pow(8.0 - merit.log10().ceil())
+  (merit * scale).round() / scale
+}
+
 // M20 = Q20 / (2 × mean |Q observed − Q calculated| × N20)
 fn de_wolff(cell: Cell, lines: [Line]) -> F64 {
   require lines.size == 20
@@ -19,7 +26,7 @@ fn de_wolff(cell: Cell, lines: [Line]) -> F64 {
 
   // The line that indexes the twentieth counts, even if it's calculated a little above it.
   n20 = cell.count_lines_up_to(max(q20, cell.nearest_line(q20).q))
-  q20 / (2.0 * discrepancy * F64(n20))
+  without_noise(q20 / (2.0 * discrepancy * F64(n20)))
 }
 
 pub fn m20(cell: Cell, pattern: Pattern) -> F64? {
