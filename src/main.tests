@@ -392,3 +392,13 @@ test "no address can stop the run, or draw someone else's samples" (
     }
   })
 }
+
+test "an old night's damaged record doesn't hold up tonight's reports" with scenarios {
+  with_queue(small_queue, () => {
+    write_file("q/pending/2027-02-01/c1", "submitter: cy@lab.example")
+    write_file("q/pending/2027-02-01/.sent", "[")
+    _ = run_night()
+    expect mail_to("ann").map(samples_in) == [["a1", "a2"]]
+    expect mail_to("cy").is_empty()
+  })
+}
