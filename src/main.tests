@@ -1,8 +1,8 @@
 // These tests run the real main on a simulated machine, beside a fake relay.
 import tasks
 import server/scenarios {
-  CommandResult, OutgoingCall, checkpoint, mail_relay_address, move_clock, power_loss, read_file,
-  run_command, set_peer, write_file,
+  CommandResult, OutgoingCall, checkpoint, mail_relay_address, main_host, move_clock, power_loss,
+  read_file, run_command, set_peer, write_file,
 }
 import ./crystals { Crystal }
 
@@ -400,5 +400,51 @@ test "an old night's damaged record doesn't hold up tonight's reports" with scen
     _ = run_night()
     expect mail_to("ann").map(samples_in) == [["a1", "a2"]]
     expect mail_to("cy").is_empty()
+  })
+}
+
+type Trouble =
+  | damaged_record
+  | record_is_a_folder
+  | unreadable_record
+  | unreadable_folder
+  | unreadable_sample
+  | unowned_sample
+  | already_archived
+
+fn Trouble.befall(self, night: Str) {
+  folder = "q/pending/{night}"
+  write_file("{folder}/c1", "submitter: cy@lab.example")
+  match self {
+    :damaged_record => write_file("{folder}/.sent", "[")
+    :record_is_a_folder => write_file("{folder}/.sent/x", "")
+    :unreadable_record => {
+      write_file("{folder}/.sent", `{"names":["c1"]}`)
+      deny("{folder}/.sent")
+    }
+    :unreadable_folder => deny(folder)
+    :unreadable_sample => deny("{folder}/c1")
+    :unowned_sample => write_file("{folder}/c1", "")
+    :already_archived => write_file("q/reported/{night}/c1", "submitter: cy@lab.example")
+  }
+}
+
+fn deny(path: Str) { main_host().edit_disk(disk => disk.denied.push(path)) }
+
+type Troubles = List<Trouble> where 1 <= it.size <= 4
+
+test "whatever is wrong with earlier nights, each is named, and tonight's reports go" (
+  troubles: Troubles,
+) with scenarios {
+  with_queue(small_queue, () => {
+    for at, trouble in troubles { trouble.befall("2027-02-0{at + 1}") }
+    for _ in 0..2 {
+      result = run_night()
+      expect mail_to("ann").map(samples_in) == [["a1", "a2"]]
+      expect mail_to("bo").map(samples_in) == [["b1"]]
+      expect mail_to("cy").size == troubles.count(trouble => trouble is :already_archived)
+      expect result.exit_code == 1
+      for at in 0..troubles.size { expect result.stderr.contains("2027-02-0{at + 1}") }
+    }
   })
 }

@@ -117,6 +117,11 @@ pub fn run(lab: Lab, queue: Queue, date: time.Date) -> Bool {
       and sent.samples == left.samples.filter(sample => sample.is_from(sent.submitter))
   }
 
+  // Trouble with reading or archiving one night doesn't end the run.
+  claim if fails {
+    Queue.gather failed or Queue.pending_nights failed or Queue.mark_sent failed
+  }
+
   // It doesn't say that all is done if a report didn't go.
   claim if succeeds and result {
     every send_and_record(_, _, _, _) returned is_sent { is_sent }
