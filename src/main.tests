@@ -345,6 +345,13 @@ test "a damaged record stops the run before anything is sent twice" with scenari
   })
 }
 
+test "a sample that's dropped straight into pending/ isn't passed over in silence" with scenarios {
+  with_queue([("q/pending/a1", "submitter: ann@lab.example")], () => {
+    result = run_night()
+    expect result.exit_code == 1 and result.stderr.contains("a1 isn't reported")
+  })
+}
+
 test "an odd name is listed once, and isn't sent again" with scenarios {
   (name, shown) = each(
     (`a "b" \c `, `a "b" \c `),
