@@ -352,6 +352,21 @@ test "a sample that's dropped straight into pending/ isn't passed over in silenc
   })
 }
 
+type FolderName = pending | scans
+type Place = List<FolderName> where it.size <= 3
+
+test "wherever a sample is put, it's mailed or the manager is told" (place: Place) with scenarios {
+  path = "q/{place.map(folder => "{folder.name}/").join("")}a1"
+  with_queue([(path, "submitter: ann@lab.example"), ("q/pending/.DS_Store", "")], () => {
+    result = run_night()
+    if place.is_empty() or place.size == 2 and place[0] is :pending {
+      expect result.exit_code == 0 and mail_to("ann").map(samples_in) == [["a1"]]
+    } else {
+      expect result.exit_code == 1 and result.stderr.contains("isn't reported")
+    }
+  })
+}
+
 test "an odd name is listed once, and isn't sent again" with scenarios {
   (name, shown) = each(
     (`a "b" \c `, `a "b" \c `),
