@@ -18,10 +18,11 @@
 - A report that couldn't be sent goes out in a later run, as its own email, and isn't merged with that night's.
 - Two addresses are one submitter if they differ only in the case of the domain. `Ann@` and `ann@` are two people. Addresses are ASCII.
 - A file without exactly one valid submitter is mailed to nobody. It stays in `pending/`, and each run tells the manager. Any other mistake in a file is explained in its submitter's report, in place of the line count and any note about the merit.
+- A file that's put straight into `pending/` isn't reported, and each run tells the manager.
 - Folders, links and files that the system knows are open for writing stay in the queue.
 - Lines are sorted by angle, so the first twenty are the lowest. A position that's repeated is one line. There's no zero-point correction.
 - A control character in a sample's name is shown as `�` in the email.
-- A damaged `.sent` record stops the run with exit code 2, so later nights wait until it's mended.
+- A night that can't be read, as when its `.sent` record is damaged, waits until it's mended, and the other nights go on. Removing the record sends the whole night again. A record that can't be saved ends the run, with exit code 2.
 - A wavelength is 0.01 to 100 Å.
 - A trial is dropped if its three lines disagree, or if it has an edge above `--max-edge` before or after refinement.
 - N20 counts the different lines that the centering allows, up to the twentieth observed line or the calculated line nearest to it, whichever is higher. Glide planes and screw axes aren't considered.

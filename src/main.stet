@@ -5,7 +5,7 @@ import settings
 import system
 import zone
 import ./nightly { Lab }
-import ./queue { DamagedRecord, Queue }
+import ./queue { Queue }
 import ./refine { Criteria }
 import ./relay { Relay }
 import ./search
@@ -98,10 +98,7 @@ fn main() -> u8 {
   }
 
   is_complete = nightly.run(lab, queue, local.to_local(Clock.now()).date) catch e {
-    return match e {
-      io.Error(problem) => io.report(2, "nightly-index: {problem}")
-      DamagedRecord(record) => io.report(2, "nightly-index: {record.path} is damaged")
-    }
+    return io.report(2, "nightly-index: {e}")
   }
 
   if is_complete { 0 } else { 1 }

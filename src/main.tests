@@ -329,7 +329,7 @@ test "over many nights, each person gets one mail for each night that has sample
   })
 }
 
-test "a damaged record stops the run before anything is sent twice" with scenarios {
+test "a damaged record stops its night before anything is sent twice" with scenarios {
   with_queue(small_queue, () => {
     write_file("q/a3", "no submitter, so the night stays pending")
     expect run_night().exit_code == 1
@@ -337,8 +337,8 @@ test "a damaged record stops the run before anything is sent twice" with scenari
 
     since = checkpoint()
     expect run_night() == CommandResult {
-      exit_code: 2,
-      stderr: "nightly-index: pending/2027-03-01/.sent is damaged\n",
+      exit_code: 1,
+      stderr: "nightly-index: 2027-03-01 isn't reported: pending/2027-03-01/.sent is damaged\n",
     }
 
     expect since.outgoing_calls("MAIL").is_empty()

@@ -117,7 +117,8 @@ pub fn run(lab: Lab, queue: Queue, date: time.Date) -> Bool {
       and sent.samples == left.samples.filter(sample => sample.is_from(sent.submitter))
   }
 
-  // Trouble with reading or archiving one night doesn't end the run.
+  // Trouble with reading or archiving one night doesn't end the run. A record that can't be saved
+  // does, since each further report would be sent again too.
   claim if fails {
     Queue.gather failed or Queue.pending_nights failed or Queue.mark_sent failed
   }
@@ -131,14 +132,22 @@ pub fn run(lab: Lab, queue: Queue, date: time.Date) -> Bool {
   warn_of(left_waiting)
   var is_complete = left_waiting.is_empty()
   for night in queue.pending_nights() {
-    unreported = queue.unreported(night)
+    unreported = queue.unreported(night) catch e {
+      warn("{night} isn't reported: {e}")
+      is_complete = false
+      continue
+    }
+
     warn_of(unreported.skipped)
     if not unreported.skipped.is_empty() { is_complete = false }
     for report in report.by_submitter(unreported.samples) {
       if not send_and_record(lab, queue, night, report) { is_complete = false }
     }
 
-    queue.archive_if_finished(night)
+    queue.archive_if_finished(night) catch e {
+      warn("{night} isn't archived: {e}")
+      is_complete = false
+    }
   }
 
   is_complete

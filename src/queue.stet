@@ -31,6 +31,10 @@ Sent is Json { is_saved = true }
 
 pub data DamagedRecord { path: Text }
 
+pub DamagedRecord is Shown {
+  fn text(self) -> Text { "{@path} is damaged" }
+}
+
 // Fails with :busy while another run has the queue.
 pub fn Queue.open(path: Path) -> Queue {
   folder = io.Folder.open_to_edit(path)
@@ -113,8 +117,9 @@ pub fn Queue.gather(self, date: time.Date) -> List<Skipped> {
   skipped
 }
 
+// A stray file is listed too, so that reading it as a night fails, and the manager hears of it.
 pub fn Queue.pending_nights(self) -> List<Text> {
-  @folder.list(pending).filter(entry => entry.stat.kind is :folder).map(entry => entry.name)
+  @folder.list_names(pending).filter(name => not is_hidden(name))
 }
 
 fn sent_path(night: Str) -> Text { "{pending}/{night}/.sent" }
@@ -125,8 +130,9 @@ fn Queue.sent(self, night: Str) -> Sent {
 }
 
 fn Queue.unreported_names(self, night: Str) -> List<Text> {
+  names = @folder.list_names("{pending}/{night}")
   sent = Set.of(@sent(night).names)
-  @folder.list_names("{pending}/{night}").filter(name => not is_hidden(name) and not sent.has(name))
+  names.filter(name => not is_hidden(name) and not sent.has(name))
 }
 
 pub fn Queue.unreported(self, night: Str) -> Unreported {
