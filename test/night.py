@@ -108,6 +108,14 @@ def a_whole_scan_or_a_refused_address_holds_nobody_up():
     assert [to for to, _ in mails[2:]] == ["gone@lab.example"]
 
 
+def a_file_too_large_for_memory_holds_nobody_up():
+    new_queue("huge", {"frames": ("ann", []), "s": ("bo", [])})
+    os.truncate("huge/frames", 1 << 40)  # This is sparse, and takes no room.
+    assert "frames isn't reported" in run(1, "huge", "--no-tls")
+    assert [to for to, _ in mails] == ["bo@lab.example"]
+    shutil.rmtree("huge")
+
+
 def a_short_sample_whose_search_is_stopped_is_told_that_it_has_no_merit():
     new_queue("stopped", {"short": ("ann", [28.442, 47.303, 56.122])})
     run(0, "stopped", "--no-tls", "--max-index", "9", "--time-limit", "200ms")
@@ -133,6 +141,7 @@ def nothing_is_sent_in_plain_text_unless_asked():
 
 minerals_get_their_known_cells_across_a_kill()
 a_whole_scan_or_a_refused_address_holds_nobody_up()
+a_file_too_large_for_memory_holds_nobody_up()
 a_short_sample_whose_search_is_stopped_is_told_that_it_has_no_merit()
 links_and_unfinished_files_stay_in_the_queue()
 nothing_is_sent_in_plain_text_unless_asked()
