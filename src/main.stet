@@ -25,6 +25,9 @@ claim never uses files except [
   io.Folder.rename,
 ]
 
+// No file that someone queues can fill the memory.
+claim before io.Folder.read(_, _, max_bytes) { max_bytes <= 16 << 20 }
+
 // Every sample is searched with the settings that the manager gave.
 claim before search.index(_, used) {
   any cli.read<Options>(_, _, _, _, _) returned options { is_as_given(used, options) }
