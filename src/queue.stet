@@ -17,6 +17,10 @@ const gathering = ".gathering"
 const pending = "pending"
 const reported = "reported"
 
+// This is room for a million peaks, far more than can be searched. A detector's raw data, queued by
+// mistake, may not fit in memory, and would then end every run.
+const max_file_bytes = 16 << 20
+
 // Everyone in the lab can write here, so this uses a Folder, which follows no link.
 pub type Queue { folder: io.Folder, lock: io.Lock }
 
@@ -72,7 +76,7 @@ fn Queue.take_entry(self, entry: io.Entry) -> Str? {
     return none
   }
 
-  if @folder.read(name) != @folder.read(target) {
+  if @folder.read(name, max_file_bytes) != @folder.read(target, max_file_bytes) {
     return "tonight already has a sample of this name"
   }
 
@@ -103,6 +107,7 @@ pub fn Queue.gather(self, date: time.Date) -> List<Skipped> {
       match e.reason {
         :missing => continue  // Its owner has just taken it back.
         :denied => "permission denied"
+        :too_large => "tonight already has a sample of this name"
         else => fail e
       }
     }
@@ -125,7 +130,10 @@ pub fn Queue.pending_nights(self) -> List<Text> {
 fn sent_path(night: Str) -> Text { "{pending}/{night}/.sent" }
 
 fn Queue.sent(self, night: Str) -> Sent {
-  saved = @folder.read(sent_path(night)) catch io.Error { reason: :missing, .. } { return Sent {} }
+  saved = @folder.read(sent_path(night), max_file_bytes) catch io.Error { reason: :missing, .. } {
+    return Sent {}
+  }
+
   json.decode_saved<Sent>(saved) catch _ { fail DamagedRecord { path: sent_path(night) } }
 }
 
@@ -139,9 +147,10 @@ pub fn Queue.unreported(self, night: Str) -> Unreported {
   var left = Unreported {}
   for name in @unreported_names(night) {
     path = "{pending}/{night}/{name}"
-    sample = Sample.read(name, @folder.read(path)) catch e {
+    sample = Sample.read(name, @folder.read(path, max_file_bytes)) catch e {
       reason: Text = match e {
         Unowned(why) => why.message
+        io.Error(problem) if problem.reason is :too_large => "it's over {max_file_bytes >> 20} MiB"
         io.Error(problem) if problem.reason is :denied | :link | :is_folder | :not_file => {
           "{problem.reason}"
         }

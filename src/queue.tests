@@ -82,3 +82,17 @@ test "a sample that can't be read keeps its night pending, and is reported once 
   file_details.chmod("q/pending/2027-03-01/ann", 0o644)
   expect unreported_names(queue) == ["ann"]
 }
+
+test "a file may have 16 MiB, and a larger one is left for the manager" {
+  for (name, size) in [("ann", 16 << 20), ("bo", (16 << 20) + 1)] {
+    io.save("q/{name}", "submitter: {name}@lab.example #".pad_end(size))
+  }
+
+  io.make_folders("q/.gathering")
+  io.copy_file("q/bo", "q/.gathering/bo")
+  queue = Queue.open("q")
+  expect queue.gather(today()).map(skipped => skipped.path) == ["bo"]
+  expect unreported_names(queue) == ["ann"]
+  expect queue.unreported("2027-03-01").skipped
+    == [Skipped { path: "pending/2027-03-01/bo", reason: "it's over 16 MiB" }]
+}
