@@ -139,6 +139,12 @@ test "a short sample is told that it has no merit, even if its search was stoppe
     """
 }
 
+test "a short sample is told that it has no merit, even if its file has a mistake" {
+  sample = Sample.read("s", "submitter: ann@lab.example\n28.442\n47.303\n56.122")
+  text = section_text(sample, (_, _) => panic("there's no pattern to search"))
+  expect text.contains("\nNo merit: M20 needs 20 lines")
+}
+
 test "a letter lists each sample once, and a name can't add another" {
   reports = report.by_submitter([sample_named("a"), sample_named("b\nSample: c")])
   sender = smtp.Address.parse("xrd@lab.example") else panic("it's valid")
