@@ -28,10 +28,12 @@ spec fn merit_note(count: Int) -> [[u8]] {
 
 spec fn sample_outline(sample: Sample) -> [[u8]] {
   heading = "Sample: " + (shown_name(sample) else "").bytes
-  [heading] + if line_count(sample) is some(count) { merit_note(count) } else { [] }
+  count = line_count(sample)
+    else return [heading, "No merit: M20 needs 20 lines, from a file with no mistakes."]
+  [heading] + merit_note(count)
 }
 
-// Each sample's name, followed by the note that it has no merit if it has under twenty lines.
+// Each sample's name, followed by the note that it has no merit unless twenty lines can be read.
 pub spec fn expected_outline(samples: [Sample]) -> [[u8]] {
   opaque
   samples.flat_map(sample => sample_outline(sample))
@@ -180,7 +182,7 @@ pub fn compose(
   claim result.to.size == 1 and result.to[0].address.as_str() == report.submitter.as_str()
   claim result.cc.is_empty() and result.bcc.is_empty()
 
-  // The text names each sample once, and says of just the short ones that they have no merit.
+  // The text names each sample once, and says which have no merit.
   claim outline(result.text) == expected_outline(report.samples)
 
   var draft = Draft.new()
