@@ -17,7 +17,7 @@
 - A night is one run's worth of samples, named by the local date. A second run on a date that finds new samples makes `DATE.2`, with reports of its own. So a sample that's queued between a crash and the restart comes in a second email.
 - A report that couldn't be sent goes out in a later run, as its own email, and isn't merged with that night's.
 - Two addresses are one submitter if they differ only in the case of the domain. `Ann@` and `ann@` are two people. Addresses are ASCII.
-- A file without exactly one valid submitter, or of over 16 MiB, is mailed to nobody. It stays in `pending/`, and each run tells the manager. Any other mistake in a file is explained in its submitter's report, in place of the line count and any note about the merit.
+- A file without exactly one valid submitter, or of over 16 MiB, is mailed to nobody. It stays in `pending/`, and each run tells the manager. Any other mistake in a file is explained in its submitter's report, and the sample gets no cells and no merit.
 - A file that's put straight into `pending/` isn't reported, and each run tells the manager.
 - Folders, links and files that the system knows are open for writing stay in the queue.
 - Lines are sorted by angle, so the first twenty are the lowest. A position that's repeated is one line. There's no zero-point correction.

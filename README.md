@@ -38,7 +38,7 @@ Proved, about the mail:
 - A mail has one recipient, who is the submitter of every sample in its report, and nothing else uses the network. No other sample's lines are searched for it.
 - A file's submitter is the one that all its submitter lines name. Recognizing such a line, and its address, is only tested.
 - A night's samples are grouped into one report for each submitter, with each of their samples once. Collecting the files is only tested.
-- The text that's given to the relay has one "Sample:" line for each of the report's samples, and no others. Before the next comes a "No merit:" line exactly when the sample's peaks can be read and number under twenty. Reading the peaks, and the rest of the text, are only tested.
+- The text that's given to the relay has one "Sample:" line for each of the report's samples, and no others. Before the next comes a "No merit:" line exactly when the file has a mistake or under twenty peaks. Reading the file, and the rest of the text, are only tested.
 
 Proved, about the cells. A search that found none would meet these too, so finding them is only tested:
 - Every search uses the options that the manager gave.

@@ -150,6 +150,7 @@ fn add_section(
 
   draft.add_line("Sample: {one_line(sample.name)}")
   pattern = sample.pattern() catch mistake {
+    draft.add_line("No merit: M20 needs 20 lines, from a file with no mistakes.")
     draft.add_details(outcome_lines(:not_indexed(mistake.message()), tolerance))
     return
   }

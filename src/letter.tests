@@ -105,8 +105,9 @@ test "a mistake in a file is explained, with its line" {
   )
 
   sample = Sample.read("s", "submitter: ann@lab.example\n{body}")
+  note = "No merit: M20 needs 20 lines, from a file with no mistakes."
   expect section_text(sample, (_, _) => panic("there's no pattern to search"))
-    == "Sample: s\nNot indexed: {reason}.\n\n"
+    == "Sample: s\n{note}\nNot indexed: {reason}.\n\n"
 }
 
 test "a sample with nineteen lines is told that it has no merit" {

@@ -49,7 +49,7 @@ test "each submitter gets one mail, with all of their samples and no others" wit
 
     expect mail_to("ann").map(samples_in) == [["a-long", "c-broken"]]
     expect mail_to("bo").map(samples_in) == [["b-short"]]
-    expect mail_to("ann")[0].body.lines().first_items(8) == [
+    expect mail_to("ann")[0].body.lines().first_items(9) == [
       "Sample: a-long",
       "20 lines at λ = 1.5406 Å",
       "  #  lattice     a/Å     b/Å     c/Å  angles/°    V/Å³    M20  missed",
@@ -57,6 +57,7 @@ test "each submitter gets one mail, with all of their samples and no others" wit
       "Lines that no cell explains: none",
       "",
       "Sample: c-broken",
+      "No merit: M20 needs 20 lines, from a file with no mistakes.",
       "Not indexed: line 6 isn't one 2θ between 0 and 180 degrees.",
     ]
 
