@@ -15,6 +15,10 @@ test "a file gives its submitter, wavelength and lines" {
   expect sample.pattern().lines.map(line => line.two_theta) == [28.4, 47.3]
 }
 
+test "a tab can come before a submitter's comment" {
+  expect submitter_of("submitter: ann@lab.example\t# me") == "ann@lab.example"
+}
+
 test "a comment in Latin-1 is harmless" {
   sample = Sample.read("s", concat(["submitter: a@b.example\nwavelength: 1 # ", [0xc5], "\n20"]))
   expect sample.pattern().lines.size == 1
