@@ -62,16 +62,23 @@ table Who | written: Str       | address: Str {
 type Peak = Int where 1 <= it <= 179_999
 type Row = submitter(Who) | peak(Peak) | comment(Who) | blank
 
-test "a file reads as it was written, whatever its order, comments and line endings" (
-  rows: List<(Row, Who?)>,
+table Gap       | text: Str {
+  space         | " "
+  tab           | "\t"
+  space_and_tab | " \t"
+  tab_and_space | "\t "
+}
+
+test "a file reads as it was written, whatever its order, comments, spacing and line endings" (
+  rows: List<(Row, Gap, Who?)>,
   ends_in_crlf: Bool,
 ) {
   var text = "wavelength: 1.54", people = Set<Text>(), peaks = Set<Int>()
-  for (row, remark) in rows {
+  for (row, gap, remark) in rows {
     text.add(if ends_in_crlf { "\r\n" } else { "\n" })
     match row {
       :submitter(who) => {
-        text.add("submitter: {who.written}")
+        text.add("submitter:{gap.text}{who.written}")
         people.add(who.address)
       }
       :peak(peak) => {
@@ -82,7 +89,7 @@ test "a file reads as it was written, whatever its order, comments and line endi
       :blank => {}
     }
 
-    if remark is some(who) { text.add(" # submitter: {who.written}") }
+    if remark is some(who) { text.add("{gap.text}# submitter: {who.written}") }
   }
 
   match people.keys() {
