@@ -40,9 +40,9 @@ type Entry = blank | submitter(Str) | wavelength(Str) | position(Str)
 fn parse_entry(line: Str) -> Entry {
   (key, value) = line.cut(':')
   if value is some(rest) {
-    // An address may have a # in it, so its comment has to follow a space.
+    // An address may have a # in it, so its comment has to follow a space or a tab.
     if key.trim().equals_no_case_ascii("submitter") {
-      return :submitter(rest.cut_text(" #").0.trim())
+      return :submitter(rest.cut_text(" #").0.cut_text("\t#").0.trim())
     }
 
     if key.trim().equals_no_case_ascii("wavelength") { return :wavelength(rest.cut('#').0.trim()) }
