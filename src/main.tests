@@ -233,6 +233,21 @@ test "a file with no submitter holds nobody up, and is reported once it's mended
   })
 }
 
+test "a report that has changed since it was tried has a new Message-ID" with scenarios {
+  with_queue([("q/a1", "submitter: ann@lab.example")], () => {
+    _ = mail_relay_address("smtp")
+    set_peer("smtp", :drop)
+    for _ in 0..2 { expect run_night().exit_code == 1 }
+
+    // Otherwise a mail program could discard the mended sample's results as a repeat.
+    write_file("q/pending/2027-03-01/a1", "submitter: ann@lab.example\nwavelength: 1.5406")
+    set_peer("smtp", :ok)
+    expect run_night().exit_code == 0
+    ids = mail_to("ann").map(mail => mail.header("message-id"))
+    expect ids.size == 3 and ids[0] == ids[1] and ids[1] != ids[2]
+  })
+}
+
 type Person = ann | bo | cy
 
 test "each mail lists exactly its recipient's samples" (owners: List<Person>) with scenarios {
