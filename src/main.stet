@@ -13,17 +13,21 @@ import ./search
 // Nothing leaves this machine but through `deliver`, whose claim says who gets it.
 claim never uses network except [nightly.deliver]
 
-// Only `take_entry` removes a file, and only `mark_sent` writes one.
+// These are the only ways that files change, so that none gets around the claims about them.
 claim never uses files except [
   files.read,
   io.Folder.open_to_edit,
   io.Folder.lock,
-  Queue.take_entry,
-  Queue.mark_sent,
   io.Folder.make_folders,
   io.Folder.remove_folder_if_empty,
+  io.Folder.remove,
   io.Folder.rename,
+  io.Folder.save,
 ]
+
+claim never uses io.Folder.remove except [Queue.take_entry]
+claim never uses io.Folder.save except [Queue.mark_sent]
+claim never uses io.Folder.rename except [Queue.gather, Queue.archive_if_finished]
 
 // No file that someone queues can fill the memory.
 claim before io.Folder.read(_, _, max_bytes) { max_bytes <= 16 << 20 }

@@ -119,14 +119,24 @@ pub fn run(lab: Lab, queue: Queue, date: time.Date) -> Bool {
 
   // Trouble with reading or archiving one night doesn't end the run. A record that can't be saved
   // does, since each further report would be sent again too.
-  claim if fails {
-    Queue.gather failed or Queue.pending_nights failed or Queue.mark_sent failed
-  }
+  claim fails == (Queue.gather failed or Queue.pending_nights failed or Queue.mark_sent failed)
 
   // It doesn't say that all is done if a report didn't go.
   claim if succeeds and result {
     every send_and_record(_, _, _, _) returned is_sent { is_sent }
   }
+
+  // Nor does it if a file was left behind, or a night couldn't be read or archived.
+  claim if succeeds and result {
+    every Queue.gather(_, _) returned files { files.is_empty() }
+  }
+
+  claim if succeeds and result {
+    every Queue.unreported(_, _) returned left { left.skipped.is_empty() }
+  }
+
+  claim if succeeds and result { Queue.unreported never failed }
+  claim if succeeds and result { Queue.archive_if_finished never failed }
 
   left_waiting = queue.gather(date)
   warn_of(left_waiting)

@@ -99,6 +99,9 @@ fn Queue.free_night_name(self, date: time.Date) -> Text {
 // Moves the waiting samples into a new night, and returns those that have to stay. The night only
 // appears once it's complete, so that a restart can't split someone's samples between two reports.
 pub fn Queue.gather(self, date: time.Date) -> List<Skipped> {
+  // Moving a sample or a night never replaces another.
+  claim before io.Folder.rename(_, _, target, _) { io.Folder.exists(path: target) returned false }
+
   @folder.make_folders(gathering)
   var skipped = List<Skipped>()
   for entry in @folder.list() {

@@ -68,6 +68,10 @@ pub fn index(pattern: Pattern, settings: Settings) -> Indexing {
     }
   }
 
+  claim every listed in result.unexplained {
+    any line in pattern.lines { identical(listed, line) }
+  }
+
   // No line goes unmentioned: it's called unexplained, or a listed cell indexes it.
   claim every line in pattern.lines {
     (any listed in result.unexplained { identical(listed, line) })
