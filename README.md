@@ -13,7 +13,7 @@ Put a text file in the queue folder. Its name is the sample's name, so choose on
     47.303
     56.122
 
-M20 needs twenty lines. A name that starts with a dot is ignored, so copy a file in under such a name and rename it if a run may be starting.
+M20 needs twenty lines, and a file can have up to 16 MiB. A name that starts with a dot is ignored, so copy a file in under such a name and rename it if a run may be starting.
 
 ## Running a night
 Build it with `stet build`, and keep the files in tmp/ together. With your own relay in place of `localhost:2525`:
@@ -28,8 +28,8 @@ The run moves the samples to `pending/DATE/` in the queue, and from there to `re
 | Exit code | Meaning |
 |-|-|
 | 0 | Everything was reported. |
-| 1 | Something is left, and standard error says what and why. Each run tries it again, until you mend or remove the file. |
-| 2 | The options are wrong, another run has the queue, or the queue can't be read or written. |
+| 1 | Something is left, and standard error says what and why. Each run tries it again, until you mend or remove the file. It holds up no other night. |
+| 2 | The options are wrong, another run has the queue, the queue folder can't be read or written, or a report can't be recorded as sent. |
 
 If a run dies, start it again. It sends what's left. A report that was on its way at that moment may arrive twice, with the same Message-ID.
 
@@ -46,17 +46,19 @@ Proved, about the cells. A search that found none would meet these too, so findi
 - The last fit of each listed cell is offered all of the sample's lines, and takes every one that's indexed at that point. The least squares are only tested.
 - A listed cell has a merit exactly when its sample has twenty lines or more. It's that cell's own, and no line after the twentieth affects the merit of a given cell. The formula is only tested.
 - The search returns its cells best first, and making a shortlist never drops the best.
-- A line is called unexplained only if no listed cell indexes it, and every other line is indexed by one. Whether one cell indexes one line is only tested.
+- A line is called unexplained only if it's one of the sample's and no listed cell indexes it, and every other line is indexed by one. Whether one cell indexes one line is only tested.
 
 Proved, about the queue. These are about one run's calls, and a run that sent nothing would meet them. That every report goes, and what survives a crash, are only tested:
 - Samples are only recorded as sent once the relay has accepted their report, and then they are, unless the record can't be saved. The record keeps the names that it had.
-- A queued file is only deleted if tonight's folder has the same bytes under its name, and a night is only archived once its record shows nothing left to send.
+- A queued file is only deleted if tonight's folder has the same bytes under its name, and a night is only archived once its record shows nothing left to send. A sample is only moved to a name that was found to be free.
+- A night that can't be read or archived doesn't end the run.
+- A run doesn't count as complete if a report was tried and didn't go, a file was noted as left behind, or a night couldn't be read or archived. Noticing those files, and the exit code, are only tested.
 
 Tested:
-- Calculated lines, M20 and the unexplained lines, against the textbook formulas on generated crystals, and M20 against values worked by hand.
+- Calculated lines, M20 and the unexplained lines, against the textbook formulas on generated crystals, and M20 against values worked by hand. The tolerance, for electrons, X-rays and neutrons.
 - Refinement and the search, on a pattern for each lattice, and on quartz, barite and silicon. On small searches, no trial is skipped and the first cell is the best of them all.
 - Reading generated files, odd names and addresses, and the email's rows, misses and unexplained lines.
-- Many nights in a row against a plain list, with reused names and a relay that's down.
+- Many nights in a row against a plain list, with reused names and a relay that's down. Damaged nights, misplaced samples and a file that's too large for memory.
 - Restarts, by simulating kills, power cuts, disk errors and a failing relay, in up to three runs in a row, and two runs at once.
 
 Checked at run time: the ranges of the options and of the numbers in a file, and arithmetic and indexes that the compiler couldn't prove safe. If one of those fails during a search, the sample's report says that it was stopped.
