@@ -29,7 +29,7 @@ claim never uses io.Folder.remove except [Queue.take_entry]
 claim never uses io.Folder.save except [Queue.mark_sent]
 claim never uses io.Folder.rename except [Queue.gather, Queue.archive_if_finished]
 
-// No file that someone queues can fill the memory.
+// Files are read under a limit, since anyone can queue one that's too large for memory.
 claim before io.Folder.read(_, _, max_bytes) { max_bytes <= 16 << 20 }
 
 // Every sample is searched with the settings that the manager gave.

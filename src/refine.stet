@@ -13,7 +13,7 @@ const first_stage_lines = 10
 // A right cell settles in two or three passes. A wrong one may swap lines back and forth forever.
 const max_passes = 8
 
-// Returns the indices of a calculated line within the tolerance, and of the nearest if that is.
+// Returns the indices of a calculated line within the tolerance, preferring the nearest in Q.
 fn index_of(cell: Cell, line: Line, tolerance: F64) -> Miller? {
   window = line.window(tolerance)
   nearest = cell.nearest_line(line.q)
