@@ -33,6 +33,13 @@ The run moves the samples to `pending/DATE/` in the queue, and from there to `re
 
 If a run dies, start it again. It sends what's left. A report that was on its way at that moment may arrive twice, with the same Message-ID.
 
+## Printing one report
+To try one sample with other settings:
+
+    tmp/main --print examples/queue/quartz.txt --max-edge 12
+
+This writes the text of the sample's email to standard output, even while a run has its queue, and needs no `--relay` or `--from`. It exits with 0, also when the text explains a mistake in the file. If the file can't be read, or would be mailed to nobody, it says why on standard error and exits with 1.
+
 ## What's proved, and what's tested
 Proved, about the mail:
 - A mail has one recipient, who is the submitter of every sample in its report, and nothing else uses the network. No other sample's lines are searched for it.

@@ -173,6 +173,26 @@ fn footer(settings: Settings) -> List<Text> {
 }
 
 // `analyze` is asked in turn about each sample whose pattern can be read.
+pub fn body(
+  samples: [Sample],
+  settings: Settings,
+  analyze: fn(Sample, Pattern) -> Outcome,
+) -> Text {
+  claim outline(result) == expected_outline(samples)
+
+  var draft = Draft.new()
+  for at, sample in samples {
+    invariant outline(draft.text) == expected_outline(samples[..at])
+
+    add_section(edit draft, sample, settings.criteria.tolerance, analyze)
+    draft.add_line("")
+    proof one_more_sample(samples, at)
+  }
+
+  draft.add_details(footer(settings))
+  draft.text
+}
+
 pub fn compose(
   report: Report,
   night: Str,
@@ -186,22 +206,12 @@ pub fn compose(
   // The text names each sample once, and says which have no merit.
   claim outline(result.text) == expected_outline(report.samples)
 
-  var draft = Draft.new()
-  for at, sample in report.samples {
-    invariant outline(draft.text) == expected_outline(report.samples[..at])
-
-    add_section(edit draft, sample, settings.criteria.tolerance, analyze)
-    draft.add_line("")
-    proof one_more_sample(report.samples, at)
-  }
-
-  draft.add_details(footer(settings))
   count = report.samples.size.with_noun("sample", "samples")
   smtp.Mail {
     sender: smtp.Mailbox { name: "Nightly indexing", address: sender },
     to: [smtp.Mailbox { name: "", address: report.submitter }],
     subject: "Indexing report {one_line(night)}: {count}",
-    text: draft.text,
+    text: body(report.samples, settings, analyze),
     // This keeps out-of-office replies from coming back (RFC 3834).
     headers: [smtp.Header { name: "Auto-Submitted", value: "auto-generated" }],
   }

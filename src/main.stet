@@ -1,10 +1,12 @@
 // nightly-index QUEUE --relay HOST:PORT --from ADDRESS
+// nightly-index --print FILE
 import cli
 import io
 import settings
 import system
 import zone
 import ./nightly { Lab }
+import ./preview
 import ./queue { Queue }
 import ./refine { Criteria }
 import ./relay { Relay }
@@ -31,6 +33,7 @@ claim never uses io.Folder.rename except [Queue.gather, Queue.archive_if_finishe
 
 // Files are read under a limit, since anyone can queue one that's too large for memory.
 claim before io.Folder.read(_, _, max_bytes) { max_bytes <= 16 << 20 }
+claim before io.read(_, max_bytes) { max_bytes <= 16 << 20 }
 
 // Every sample is searched with the settings that the manager gave.
 claim before search.index(_, used) {
@@ -50,9 +53,10 @@ type TimeLimit = Duration where it > 0s, "must be above 0"
 
 // Indexes the queued powder patterns, and emails each submitter their best cells.
 data Options {
-  queue: cli.File,
-  relay: settings.Peer,         // the lab's mail relay
-  from: Text,                   // the address that reports come from
+  queue: cli.File?,
+  relay: cli.Setting?,          // the lab's mail relay (required with QUEUE)
+  from: Text?,                  // the address that reports come from (required with QUEUE)
+  print: cli.File?,             // print this one sample's report, in place of running QUEUE
   no_tls: Bool,                 // send in plain text, for a relay without STARTTLS
   max_index: MaxIndex = 3,      // the largest Miller index in a trial
   low_lines: LowLines = 7,      // take triples from this many of the first lines
@@ -64,7 +68,9 @@ data Options {
 
 Options is cli.Cli {
   queue as "QUEUE"
+  relay as "--relay HOST:PORT"
   from as "--from ADDRESS"
+  print as "--print FILE"
   tolerance as "--tolerance DEGREES"
   max_edge as "--max-edge ANGSTROMS"
 }
@@ -77,26 +83,53 @@ spec fn is_as_given(used: search.Settings, options: Options) -> Bool {
     and used.criteria.max_edge == options.max_edge
 }
 
+fn Options.search_settings(self) -> search.Settings {
+  search.Settings {
+    max_index: @max_index,
+    low_lines: @low_lines,
+    cell_count: @cells,
+    criteria: Criteria { tolerance: @tolerance, max_edge: @max_edge },
+  }
+}
+
+fn misuse(message: LogLine) -> cli.Error { cli.invalid("nightly-index", message) }
+
+// The mail's options are checked here and not as they're read, because --print ignores them.
 fn Options.lab(self) -> Lab {
+  address = @relay else fail misuse("--relay is needed")
+  peer = settings.parse_peer(address.setting())
+    else fail misuse("--relay has to be HOST:PORT, with both parts")
+  from = @from else fail misuse("--from is needed")
   Lab {
-    relay: Relay { peer: @relay, uses_tls: not @no_tls },
-    sender: relay.parse_sender(@from)
-      else fail cli.invalid("nightly-index", "--from isn't an email address"),
-    settings: search.Settings {
-      max_index: @max_index,
-      low_lines: @low_lines,
-      cell_count: @cells,
-      criteria: Criteria { tolerance: @tolerance, max_edge: @max_edge },
-    },
+    relay: Relay { peer, uses_tls: not @no_tls },
+    sender: relay.parse_sender(from) else fail misuse("--from isn't an email address"),
+    settings: @search_settings(),
     time_limit: @time_limit,
   }
 }
 
 fn main() -> u8 {
+  // With --print, there's no run, and so nothing is mailed and no file changes.
+  claim never uses network except [run_queue]
+  claim never uses files except [files.read, run_queue]
+  claim before run_queue(_) {
+    every cli.read<Options>(_, _, _, _, _) returned options { options.print is none }
+  }
+
   options = cli.read<Options>("nightly-index") catch e { return cli.report(e) }
+  file = options.print else return run_queue(options)
+  if options.queue is not none {
+    return cli.report(misuse("--print takes one FILE, and no QUEUE"))
+  }
+
+  preview.print(file.path(), options.search_settings(), options.time_limit)
+}
+
+fn run_queue(options: Options) -> u8 {
   lab = options.lab() catch e { return cli.report(e) }
+  folder = options.queue else return cli.report(misuse("QUEUE is needed"))
   local = zone.local(system.time_zone()) catch e { return io.report(2, "nightly-index: {e}") }
-  queue = Queue.open(options.queue.path()) catch e {
+  queue = Queue.open(folder.path()) catch e {
     if e.reason is :busy {
       return io.report(2, "nightly-index: another run has the queue")
     }

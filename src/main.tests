@@ -486,3 +486,80 @@ test "whatever is wrong with earlier nights, each is named, and tonight's report
     }
   })
 }
+
+test "a night's run still needs its queue, --relay and --from" with scenarios {
+  (command, message) = each(
+    ("q --from xrd@lab.example", "--relay is needed"),
+    ("q --from xrd@lab.example --relay a", "--relay has to be HOST:PORT, with both parts"),
+    ("q --relay a:25", "--from is needed"),
+    ("--relay a:25 --from xrd@lab.example", "QUEUE is needed"),
+    ("q --print q/a1", "--print takes one FILE, and no QUEUE"),
+  )
+
+  with_queue(small_queue, () => {
+    expect run_command(command)
+      == CommandResult { exit_code: 2, stderr: "nightly-index: {message} (see --help)\n" }
+    expect read_file("q/a1") is not none
+  })
+}
+
+test "--print writes the text that the sample would be mailed" with scenarios {
+  contents = each(sample_file("ann", 20), sample_file("ann", 19), sample_file("ann", 3) + "oops")
+  options = "--cells 2 --max-edge 12 --tolerance 0.05"
+  with_queue([("q/cube", contents)], () => {
+    printed = run_command("--print q/cube --max-index 1 --low-lines 3 {options}")
+    expect run_night(options).exit_code == 0
+    expect printed == CommandResult { stdout: mail_to("ann")[0].body.replace("\r\n", "\n") }
+  })
+}
+
+test "--print ignores the mail's options, mails nothing and changes no file" with scenarios {
+  with_queue(small_queue, () => {
+    relay = mail_relay_address("smtp")
+    options = each("", "--relay {relay} --from xrd@lab.example", "--relay a --from nobody --no-tls")
+    before = files_on_disk()
+    result = run_command("--print q/a1 {options}")
+    expect result.exit_code == 0 and result.stderr == ""
+    expect result.stdout.starts_with("Sample: a1\n")
+    expect files_on_disk() == before and mail_to("ann").is_empty()
+  })
+}
+
+fn files_on_disk() -> Map<Text, List<u8>> {
+  var files = Map<Text, List<u8>>()
+  main_host().edit_disk(disk => files = disk.files)
+  files
+}
+
+test "--print says why a file has no report" with scenarios {
+  (path, message) = each(
+    ("missing", `"missing": no such file or folder`),
+    ("q", `"q": it's a folder`),
+    ("q/nobody", "q/nobody would be mailed to nobody: it has no submitter line"),
+    ("q/two", "q/two would be mailed to nobody: it names two different submitters"),
+  )
+
+  files: [(Str, [u8])] = [
+    ("q/nobody", "wavelength: 1.5406\n28.442\n"),
+    ("q/two", "submitter: ann@lab.example\nsubmitter: bo@lab.example"),
+  ]
+
+  with_queue(files, () => {
+    expect run_command("--print {path}")
+      == CommandResult { exit_code: 1, stderr: "nightly-index: {message}\n" }
+  })
+}
+
+test "printing and a run at once don't hold each other up" with scenarios {
+  with_queue(small_queue, () => {
+    // The run leaves this file where it is.
+    write_file("q/.draft", "submitter: cy@lab.example")
+    results = simulate(only: [], () => tasks.map_index(3, at => {
+      if at == 1 { run_night() } else { run_command("--print q/.draft") }
+    }))
+
+    expect results.all(result => result.exit_code == 0)
+    expect results[0].stdout.starts_with("Sample: .draft\n") and results[2] == results[0]
+    expect mail_to("ann").map(samples_in) == [["a1", "a2"]] and mail_to("cy").is_empty()
+  })
+}

@@ -19,7 +19,7 @@ pub data Lab { relay: Relay, sender: smtp.Address, settings: search.Settings, ti
 
 // A sample that stopped the run, as a whole scan queued in place of its peaks would, would stop
 // every restart too. So each search runs apart, and under a limit.
-fn analyze(
+pub fn analyze(
   name: Str,
   pattern: Pattern,
   settings: search.Settings,

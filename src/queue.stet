@@ -11,15 +11,11 @@ import io
 import json { Json }
 import time
 import ./report { Report }
-import ./sample { Sample, Unowned }
+import ./sample { Sample, Unowned, max_file_bytes }
 
 const gathering = ".gathering"
 const pending = "pending"
 const reported = "reported"
-
-// This is room for a million peaks, far more than can be searched. A detector's raw data, queued by
-// mistake, may not fit in memory, and would then end every run.
-const max_file_bytes = 16 << 20
 
 // Everyone in the lab can write here, so this uses a Folder, which follows no link.
 pub type Queue { folder: io.Folder, lock: io.Lock }

@@ -6,6 +6,10 @@
 import smtp
 import ./pattern { Pattern, TwoTheta, Wavelength }
 
+// This is room for a million peaks, far more than can be searched. A detector's raw data, queued by
+// mistake, may not fit in memory, and would then end every run.
+pub const max_file_bytes = 16 << 20
+
 // A file whose submitter is known, and who can therefore be told about any other mistake in it.
 pub data Sample { name: Text, submitter: smtp.Address, text: Text }
 

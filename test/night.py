@@ -8,6 +8,7 @@ import shutil
 import socketserver
 import subprocess
 import threading
+import time
 
 EXAMPLES = pathlib.Path(__file__).resolve().parent.parent / "examples" / "queue"
 mails = []
@@ -56,6 +57,13 @@ def run(exit_code, queue, *options):
     errors = process.communicate()[1]
     assert process.returncode == exit_code, (process.returncode, errors)
     return errors
+
+
+def print_report(exit_code, file, *options):
+    command = [os.environ["PROGRAM"], "--print", file, *options]
+    result = subprocess.run(command, capture_output=True, text=True)
+    assert result.returncode == exit_code and bool(result.stdout) == (exit_code == 0), result
+    return result
 
 
 def section(text, name):
@@ -111,6 +119,7 @@ def a_whole_scan_or_a_refused_address_holds_nobody_up():
 def a_file_too_large_for_memory_holds_nobody_up():
     new_queue("huge", {"frames": ("ann", []), "s": ("bo", [])})
     os.truncate("huge/frames", 1 << 40)  # This is sparse, and takes no room.
+    assert "too large" in print_report(1, "huge/frames").stderr
     assert "frames isn't reported" in run(1, "huge", "--no-tls")
     assert [to for to, _ in mails] == ["bo@lab.example"]
     shutil.rmtree("huge")
@@ -139,9 +148,24 @@ def nothing_is_sent_in_plain_text_unless_asked():
     assert "doesn't offer STARTTLS" in run(1, "plain") and not mails
 
 
+def a_sample_is_printed_while_a_run_has_its_queue():
+    new_queue("busy", {"slow": ("ann", [28.442, 47.303, 56.122]), "s": ("bo", [])})
+    process = start("busy", "--no-tls", "--max-index", "9", "--time-limit", "60s")
+    try:
+        while not (files := list(pathlib.Path("busy").glob("pending/*/s"))):
+            assert process.poll() is None
+            time.sleep(0.01)
+        assert print_report(0, files[0].resolve()).stdout.startswith("Sample: s\n0 lines")
+        assert "another run has the queue" in run(2, "busy", "--no-tls")
+    finally:
+        process.kill()
+        process.wait()
+
+
 minerals_get_their_known_cells_across_a_kill()
 a_whole_scan_or_a_refused_address_holds_nobody_up()
 a_file_too_large_for_memory_holds_nobody_up()
 a_short_sample_whose_search_is_stopped_is_told_that_it_has_no_merit()
 links_and_unfinished_files_stay_in_the_queue()
 nothing_is_sent_in_plain_text_unless_asked()
+a_sample_is_printed_while_a_run_has_its_queue()
