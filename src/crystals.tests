@@ -7,18 +7,25 @@ import ./pattern { Pattern, TwoTheta }
 
 pub const copper = 1.5406
 
-pub data Crystal { lattice: Lattice, a: F64, b: F64, c: F64 }
+pub data Crystal { lattice: Lattice, a: F64, b: F64, c: F64, beta: F64 = 90.0 }
+
+// The lattices whose trials come from triples.
+pub const triple_lattices = Lattice.all.filter(lattice => lattice.system is not :monoclinic)
 
 // An edge from 4 to 12 Å, in thousandths.
 pub type Edge = Int where 4000 <= it <= 12_000
 
-// Leaves out the edges that the lattice's symmetry fixes.
-pub fn Crystal.new(lattice: Lattice, a: Edge, b: Edge, c: Edge) -> Crystal {
+// An angle from 40° to 140°, in hundredths.
+pub type Beta = Int where 4000 <= it <= 14_000
+
+// Leaves out the edges and the angle that the lattice's symmetry fixes.
+pub fn Crystal.new(lattice: Lattice, a: Edge, b: Edge, c: Edge, beta: Beta = 10_430) -> Crystal {
   Crystal {
     lattice,
     a: F64(a) / 1000.0,
-    b: F64(if lattice.system is :orthorhombic { b } else { a }) / 1000.0,
+    b: F64(if lattice.system is :orthorhombic | :monoclinic { b } else { a }) / 1000.0,
     c: F64(if lattice.system is :cubic { a } else { c }) / 1000.0,
+    beta: if lattice.system is :monoclinic { F64(beta) / 100.0 } else { 90.0 },
   }
 }
 
@@ -27,6 +34,11 @@ pub fn Crystal.cell(self) -> Cell {
   if @lattice.system is :hexagonal {
     term = form.hh * 4.0 / 3.0
     form = Form { hh: term, kk: term, hk: term, ll: form.ll }
+  }
+
+  if @lattice.system is :monoclinic {
+    (hh, ll) = (@q(1, 0, 0), @q(0, 0, 1))
+    form = Form { hh, kk: form.kk, ll, hl: @q(1, 0, 1) - hh - ll }
   }
 
   Cell.new(@lattice, form, 100.0) else panic("a test's crystal is a real cell")
@@ -46,6 +58,12 @@ fn Crystal.q(self, h: Int, k: Int, l: Int) -> F64 {
   along_c = F64(l * l) / (@c * @c)
   if @lattice.system is :hexagonal {
     return 4.0 * F64(h * h + h * k + k * k) / (3.0 * @a * @a) + along_c
+  }
+
+  if @lattice.system is :monoclinic {
+    mixed = 2.0 * F64(h * l) * @beta.to_radians().cos() / (@a * @c)
+    in_plane = (F64(h * h) / (@a * @a) + along_c - mixed) / @beta.to_radians().sin().powi(2)
+    return in_plane + F64(k * k) / (@b * @b)
   }
 
   F64(h * h) / (@a * @a) + F64(k * k) / (@b * @b) + along_c
@@ -87,10 +105,10 @@ pub fn Crystal.pattern(self, count: Size, error: F64) -> Pattern {
   Pattern.new(copper, @positions(count, error))
 }
 
-// Returns the crystal that has this cell's lattice and edges.
+// Returns the crystal that has this cell's lattice, edges and β.
 pub fn Crystal.of(cell: Cell) -> Crystal {
   [a, b, c] = cell.edges()
-  Crystal { lattice: cell.lattice, a, b, c }
+  Crystal { lattice: cell.lattice, a, b, c, beta: cell.beta() }
 }
 
 // Returns how many degrees of 2θ there are between `angle` and the crystal's nearest line.

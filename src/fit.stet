@@ -9,20 +9,20 @@ const singular = 1e-10
 // The normal equations, with a row for each of the system's parameters.
 pub type Fit {
   system: System,
-  matrix: [[F64; 3]; 3] = [[0.0; 3]; 3],
-  right_side: [F64; 3] = [0.0; 3],
+  matrix: [[F64; 4]; 4] = [[0.0; 4]; 4],
+  right_side: [F64; 4] = [0.0; 4],
 }
 
 pub fn Fit.new(system: System) -> Fit { Fit { system } }
 
 pub fn Fit.add(edit self, line: Line, index: Miller) {
-  var terms = [0.0; 3]
+  var terms = [0.0; 4]
   for row, form in @system.basis() { terms[row] = form.q(index) }
 
   weight = 1.0 / (line.q_per_degree * line.q_per_degree)
-  for row in 0..3 {
+  for row in 0..4 {
     @right_side[row] += weight * terms[row] * line.q
-    for column in 0..3 { @matrix[row][column] += weight * terms[row] * terms[column] }
+    for column in 0..4 { @matrix[row][column] += weight * terms[row] * terms[column] }
   }
 }
 
@@ -38,7 +38,7 @@ pub fn Fit.solve(self) -> Form? {
       if row == pivot { continue }
       factor = matrix[row][pivot] / matrix[pivot][pivot]
       values[row] -= factor * values[pivot]
-      for column in 0..3 { matrix[row][column] -= factor * matrix[pivot][column] }
+      for column in 0..4 { matrix[row][column] -= factor * matrix[pivot][column] }
     }
   }
 

@@ -1,7 +1,8 @@
 // Miller indices, and the quadratic form that turns them into Q = 1/d².
 
-// The lattices that are searched give every Q without a negative index.
-pub data Miller { h: Size, k: Size, l: Size }
+// The lattices that are searched give every Q without a negative h or k. Only a monoclinic one
+// needs a negative l.
+pub data Miller { h: Size, k: Size, l: Int }
 
 // The coefficients of h², k², l², kl, hl and hk.
 pub data Form {

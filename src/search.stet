@@ -31,6 +31,7 @@ fn best_from_triple(triple: Triple, pattern: Pattern, settings: Settings) -> Lis
   criteria = settings.criteria
   var found = List<Candidate>()
   for lattice in Lattice.all {
+    if lattice.system is :monoclinic { continue }  // Three lines can't fix four parameters.
     trials.each_trial(lattice, triple, settings.max_index, criteria, trial => {
       invariant every candidate in found { ranking.has_its_merit(candidate, pattern) }
       invariant every candidate in found {

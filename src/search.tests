@@ -1,4 +1,4 @@
-import ./crystals { Crystal, Edge, copper }
+import ./crystals { Crystal, Edge, copper, triple_lattices }
 import ./pattern { TwoTheta }
 
 // These keep the search small enough for a test.
@@ -11,8 +11,8 @@ fn settings(max_index: Size, low_lines: Size = 4, cell_count: Size = 3) -> Setti
   }
 }
 
-test "the true cell ranks first, in every lattice" {
-  crystal = Crystal.new(each(Lattice.all), 7130, 8410, 9270)
+test "the true cell ranks first, in every lattice that triples reach" {
+  crystal = Crystal.new(each(triple_lattices), 7130, 8410, 9270)
 
   // In the C lattice, it takes the fifth line to tell a from b.
   indexing = index(crystal.pattern(22, 0.005), settings(2, low_lines: 5))
@@ -135,7 +135,7 @@ test "each listed cell has the textbook's M20" (mixture: Mixture) {
 fn all_candidates(pattern: Pattern, settings: Settings) -> List<Candidate> {
   var all = List<Candidate>()
   for triple in trials.triples(pattern, settings.low_lines) {
-    for lattice in Lattice.all {
+    for lattice in triple_lattices {
       trials.each_trial(lattice, triple, settings.max_index, settings.criteria, trial => {
         if refine.refine(trial, pattern.lines, settings.criteria) is some(cell) {
           all.push(Candidate.new(cell, pattern, settings.criteria.tolerance))

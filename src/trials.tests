@@ -38,6 +38,7 @@ test "any three lines within the bound give their crystal's cell, if they fix it
   lattice: Lattice,
   seed: u64,
 ) {
+  if lattice.system is :monoclinic { return }  // It takes four lines to fix one of those.
   crystal = Crystal.new(lattice, 6130, 7410, 9270)
   var rng = random.new(seed), indices = List<Miller>()
   while indices.size < 3 {
