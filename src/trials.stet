@@ -33,8 +33,8 @@ pub fn triples(pattern: Pattern, low_lines: Size) -> List<Triple> {
   all
 }
 
-spec fn is_within(index: Miller, max_index: Int) -> Bool {
-  index.h <= max_index and index.k <= max_index and index.l <= max_index
+pub spec fn is_within(index: Miller, max_index: Int) -> Bool {
+  index.h <= max_index and index.k <= max_index and -max_index <= index.l <= max_index
 }
 
 // Returns the lattice's lines up to the bound, leaving out those that only swap two equal axes.
