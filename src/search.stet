@@ -1,4 +1,4 @@
-// Indexes one pattern: forms every trial cell, refines each, and keeps the best.
+// Indexes one pattern from its triples: forms every trial cell, refines each, and keeps the best.
 import cores
 import ./cell { Cell }
 import ./lattice { Lattice }
@@ -12,8 +12,16 @@ pub data Settings { max_index: Size, low_lines: Size, cell_count: Int, criteria:
 // `unexplained` has the lines that none of `cells` indexes.
 pub data Indexing { pattern: Pattern, cells: List<Candidate>, unexplained: List<Line> }
 
+pub fn Indexing.new(pattern: Pattern, take cells: List<Candidate>, tolerance: F64) -> Indexing {
+  unexplained = pattern.lines.filter(line => {
+    not cells.any(candidate => refine.indexes(candidate.cell, line, tolerance))
+  })
+
+  Indexing { pattern, cells, unexplained }
+}
+
 // A triple can give millions of cells, so the losers are dropped after each batch of this many.
-const batch_size = 1000
+pub const batch_size = 1000
 
 // The cell is one of the triple's trials, refined against all of the pattern's lines.
 spec fn is_refined_trial(cell: Cell, triple: Triple, pattern: Pattern, settings: Settings) -> Bool {
@@ -84,10 +92,5 @@ pub fn index(pattern: Pattern, settings: Settings) -> Indexing {
   triples = trials.triples(pattern, settings.low_lines)
   found = cores.map(triples, triple => best_from_triple(triple, pattern, settings))
   cells = ranking.best(found.flat_map(some_cells => some_cells), settings.cell_count)
-  tolerance = settings.criteria.tolerance
-  unexplained = pattern.lines.filter(line => {
-    not cells.any(candidate => refine.indexes(candidate.cell, line, tolerance))
-  })
-
-  Indexing { pattern, cells, unexplained }
+  Indexing.new(pattern, cells, settings.criteria.tolerance)
 }

@@ -1,0 +1,122 @@
+import ./crystals { Crystal, Edge, copper }
+import ./lattice { Lattice }
+import ./pattern { TwoTheta }
+import ./refine { Criteria }
+
+// These keep the search small enough for a test.
+fn settings(max_index: Size, low_lines: Size = 5, cell_count: Size = 2) -> Settings {
+  Settings {
+    max_index,
+    low_lines,
+    cell_count,
+    criteria: Criteria { tolerance: 0.03, max_edge: 12.0 },
+  }
+}
+
+// Its first lines are 001, 010, 100, 011 and 10-1.
+const primitive = Crystal.new(:monoclinic_p, 6130, 7410, 9270)
+
+fn merit_of(candidate: Candidate) -> F64 {
+  :merit(value) = candidate.standing else panic("the pattern has 20 lines")
+  value
+}
+
+fn cube_with_merit(value: F64) -> Candidate {
+  Candidate { cell: Crystal.new(:cubic_p, 4000, 4000, 4000).cell(), standing: :merit(value) }
+}
+
+test "the true cell ranks first, in its standard setting, whichever setting it was made in" {
+  crystal = Crystal.new(each(:monoclinic_p, :monoclinic_c), 9270, 8410, 7130, each(10_430, 12_800))
+  pattern = crystal.pattern(22, 0.005)
+  others = search.index(pattern, settings(2)).cells
+  indexing = index(pattern, others, settings(2))
+  expect indexing.cells[0].cell.is_same_as(crystal.cell()) and merit_of(indexing.cells[0]) > 30.0
+  expect indexing.unexplained.is_empty()
+}
+
+test "it takes twenty lines, and enough low ones to fix the cell" {
+  (count, low_lines) = (each(19, 20), each(3, 4, 5))
+  cells = index(primitive.pattern(count, 0.005), [], settings(1, low_lines)).cells
+  expect cells.is_empty() == (count == 19 or low_lines == 3)
+  expect cells.any(found => found.cell.is_same_as(primitive.cell()))
+    == (count == 20 and low_lines == 5)
+}
+
+test "a cell is listed at exactly twice the best other merit, and not below that" {
+  pattern = primitive.pattern(20, 0.005)
+  [first, second] = index(pattern, [], settings(1)).cells else panic("two were asked for")
+  expect merit_of(first) > merit_of(second)
+  for (ours, listed) in [(second, 2), (first, 1)] {
+    others: List<Candidate> = [cube_with_merit(merit_of(ours) / 2.0), cube_with_merit(0.1)]
+    expect index(pattern, others, settings(1)).cells == [first, second][..listed] + others
+
+    better: List<Candidate> = [cube_with_merit(merit_of(ours) / 1.999_999), cube_with_merit(0.1)]
+    expect index(pattern, better, settings(1)).cells == [first, second][..listed - 1] + better
+  }
+}
+
+test "a crystal of higher symmetry gets no monoclinic cell" {
+  pattern = Crystal.new(each(crystals.triple_lattices), 7130, 8410, 9270).pattern(22, 0.005)
+  others = search.index(pattern, settings(2))
+  expect index(pattern, others.cells, settings(2, low_lines: 4)) == others
+}
+
+test "an impurity among the low lines is unexplained, and doesn't hide the cell" {
+  pattern = Pattern.new(copper, primitive.positions(22, 0.005) + [10.7])
+  indexing = index(pattern, [], settings(1, low_lines: 6, cell_count: 1))
+  expect indexing.cells[0].cell.is_same_as(primitive.cell())
+  expect indexing.unexplained.map(line => line.two_theta) == [10.7]
+}
+
+test "the last line pulls on a monoclinic cell" {
+  var positions = primitive.positions(41, 0.0)
+  positions[40] += 0.02
+  cells = index(Pattern.new(copper, positions), [], settings(1)).cells
+  expect 1e-4 < primitive.cell().volume() - cells[0].cell.volume() < 0.5
+}
+
+test "the true cell outlasts the batches of a quartet that gives many trials" {
+  pattern = Pattern.new(copper, primitive.positions(22, 0.005)[1..])
+  wide = Settings { ..settings(2, 4), criteria: Criteria { tolerance: 0.03, max_edge: 30.0 } }
+  var count = 0
+  quartets.each_trial(quartets.all(pattern, 4)[0], 2, 30.0, _ => count += 1)
+  expect count > search.batch_size + shortlist_size
+  expect index(pattern, [], wide).cells[0].cell.is_same_as(primitive.cell())
+}
+
+// A stray line's angle is in thousandths of a degree, and β is in hundredths.
+type Stray = Int where 10_000 <= it <= 70_000
+type Strays = List<Stray> where it.size <= 3
+type Obtuse = Int where 9000 <= it <= 12_500
+type CellCount = Int where 1 <= it <= 4
+
+test "the list is the other cells, below monoclinic ones that the textbook puts well ahead" (
+  edges: [Edge; 3],
+  beta: Obtuse,
+  strays: Strays,
+  cell_count: CellCount,
+) {
+  crystal = Crystal.new(:monoclinic_p, edges[0], edges[1], edges[2], beta)
+  extra: List<TwoTheta> = strays.map(stray => F64(stray) / 1000.0)
+  pattern = Pattern.new(copper, crystal.positions(21, 0.01) + extra)
+  angles = pattern.lines.map(line => line.two_theta)
+  others = search.index(pattern, settings(1, 5, cell_count)).cells
+  indexing = index(pattern, others, settings(1, 5, cell_count))
+
+  added = indexing.cells.filter(found => found.cell.lattice.system is :monoclinic)
+  expect indexing.cells == added + others and added.size <= cell_count
+  for at, found in added {
+    expected = Crystal.of(found.cell).m20(angles)
+    expect merit_of(found).is_near(expected, 1e-6 * expected)
+    expect others.all(other => merit_of(found) >= 2.0 * merit_of(other))
+    expect found.cell.edges().all(edge => edge <= 12.0) and found.cell.beta() >= 90.0
+    expect not added[..at].any(above => above.cell.is_same_as(found.cell))
+  }
+
+  for line in pattern.lines {
+    gaps = indexing.cells.map(found => Crystal.of(found.cell).degrees_from(line.two_theta))
+    gap = gaps.min_by(each => each) else F64.infinity()
+    if gap.is_near(0.03, 1e-9) { continue }
+    expect indexing.unexplained.has(line) == (gap > 0.03)
+  }
+}
