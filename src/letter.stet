@@ -12,7 +12,7 @@ import ./sample { Sample }
 import ./search { Indexing, Settings }
 
 // What came of searching one pattern.
-pub type Outcome = indexed(Indexing) | not_indexed(reason: Text)
+pub type Outcome = indexed(Indexing) | monoclinic_stopped(Indexing) | not_indexed(reason: Text)
 
 // These two are for the claims, which can only use a call that may not return if it's optional.
 fn shown_name(sample: Sample) -> Text? { printf.replace_control_chars(sample.name) }
@@ -60,13 +60,14 @@ fn cell_row(rank: Int, candidate: Candidate, unindexed: Int) -> List<Text> {
   cell = candidate.cell
   [a, b, c] = cell.edges()
   m20: Text = if candidate.standing is :merit(value) { value.to_fixed(1) } else { "-" }
+  beta: Text = if cell.lattice.system is :monoclinic { cell.beta().to_fixed(2) } else { "90" }
   [
     "{rank}",
     cell.lattice.title,
     a.to_fixed(4),
     b.to_fixed(4),
     c.to_fixed(4),
-    "90 90 {cell.gamma()}",
+    "90 {beta} {cell.gamma()}",
     cell.volume().to_fixed(2),
     m20,
     "{unindexed}",
@@ -122,6 +123,10 @@ fn outcome_lines(outcome: Outcome, tolerance: F64) -> List<Text> {
 
   match outcome {
     :indexed(indexing) => cell_lines(indexing, tolerance) + unexplained_lines(indexing.unexplained)
+    :monoclinic_stopped(indexing) => {
+      note: List<Text> = ["The monoclinic search was stopped."]
+      cell_lines(indexing, tolerance) + unexplained_lines(indexing.unexplained) + note
+    }
     :not_indexed(reason) => ["Not indexed: {one_line(reason)}."]
   }
 }
@@ -166,7 +171,8 @@ fn footer(settings: Settings) -> List<Text> {
   [
     "Cells are ranked by de Wolff's M20, and one below 10 is doubtful. Without",
     "a merit, they're ranked by how unlikely their matches are to be luck.",
-    "Monoclinic and triclinic cells aren't searched.",
+    "A monoclinic cell needs 20 lines, and twice the M20 of any other system.",
+    "Triclinic cells aren't searched.",
     "Trials: the first {settings.low_lines} lines, with indices up to {settings.max_index}.",
     "Limits: edges up to {max_edge} Å, lines within {tolerance}° of 2θ.",
   ]

@@ -155,3 +155,19 @@ test "a letter lists each sample once, and a name can't add another" {
     == ["Sample: a", "Sample: b\u{fffd}Sample: c"]
   expect mail.text.count("Not indexed: it's empty.\n") == 2
 }
+
+test "a monoclinic cell shows its β, even if that's a right angle" {
+  (beta, angles) = each((9923, "90 99.23 90"), (9000, "90 90.00 90"), (10_560, "90 105.60 90"))
+  cell = Crystal.new(:monoclinic_p, 5151, 5212, 5317, beta).cell()
+  expect cell_row(1, Candidate { cell, standing: :merit(20.0) }, 0)[1..6]
+    == ["monoclinic P", "5.1510", "5.2120", "5.3170", angles]
+}
+
+test "a stopped monoclinic search adds one line to the end of the section" {
+  sample = sample_named("quartz", quartz.positions(20, 0.0) + [30.0])
+  cells = each(List<Candidate>(), [Candidate { cell: quartz.cell(), standing: :merit(56.78) }])
+  indexing = Indexing.new(sample.pattern(), cells, 0.03)
+  expect section_text(sample, (_, _) => :monoclinic_stopped(indexing)).trim_end()
+    == section_text(sample, (_, _) => :indexed(indexing)).trim_end()
+      + "\nThe monoclinic search was stopped."
+}

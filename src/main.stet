@@ -59,11 +59,11 @@ data Options {
   print: cli.File?,             // print this one sample's report, in place of running QUEUE
   no_tls: Bool,                 // send in plain text, for a relay without STARTTLS
   max_index: MaxIndex = 3,      // the largest Miller index in a trial
-  low_lines: LowLines = 7,      // take triples from this many of the first lines
+  low_lines: LowLines = 7,      // form trials from this many of the first lines
   tolerance: Tolerance = 0.03,  // how far in 2θ an indexed line may be off
   max_edge: MaxEdge = 30.0,     // the longest cell edge
-  cells: CellCount = 5,         // how many cells to list for a sample
-  time_limit: TimeLimit = 1h,   // the CPU time that one sample may take
+  cells: CellCount = 5,         // how many cells to list, and as many monoclinic ones
+  time_limit: TimeLimit = 1h,   // the CPU time that each of a sample's two searches may take
 }
 
 Options is cli.Cli {

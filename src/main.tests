@@ -563,3 +563,42 @@ test "printing and a run at once don't hold each other up" with scenarios {
     expect mail_to("ann").map(samples_in) == [["a1", "a2"]] and mail_to("cy").is_empty()
   })
 }
+
+test "--print explains a mistake, under the file's name without its folders" with scenarios {
+  with_queue([("queue/forgot.txt", "submitter: ann@lab.example\n28.442\n47.303\n56.122\n")], () => {
+    expect run_command("--print queue/forgot.txt") == CommandResult {
+      stdout: """
+        Sample: forgot.txt
+        No merit: M20 needs 20 lines, from a file with no mistakes.
+        Not indexed: the file has no wavelength line.
+
+        Cells are ranked by de Wolff's M20, and one below 10 is doubtful. Without
+        a merit, they're ranked by how unlikely their matches are to be luck.
+        A monoclinic cell needs 20 lines, and twice the M20 of any other system.
+        Triclinic cells aren't searched.
+        Trials: the first 7 lines, with indices up to 3.
+        Limits: edges up to 30 Å, lines within 0.03° of 2θ.
+
+        """,
+    }
+  })
+}
+
+test "a monoclinic sample is mailed its cell, above the best of the other systems'" with scenarios {
+  positions = Crystal.new(:monoclinic_p, 6130, 7410, 9270).positions(20, 0.005)
+  with_queue(
+    [
+      (
+        "q/s",
+        "submitter: ann@lab.example\nwavelength: 1.5406\n{positions.map(angle => "{angle}").join("\n")}",
+      ),
+    ],
+    () => {
+      expect run_night("--low-lines 5 --cells 1").exit_code == 0
+      lines = mail_to("ann")[0].body.lines()
+      expect lines[3].starts_with("  1  monoclinic P") and lines[3].contains("90 104.3")
+      expect lines[4].starts_with("  2  orthorhombic") and lines[5].starts_with("Cell 2 misses")
+      expect lines[6..8] == ["Lines that no cell explains: none", ""]
+    },
+  )
+}

@@ -1,5 +1,4 @@
 import ./crystals { Crystal, Edge, copper }
-import ./lattice { Lattice }
 import ./pattern { TwoTheta }
 import ./refine { Criteria }
 

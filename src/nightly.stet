@@ -8,13 +8,15 @@ import time
 import xxh
 import ./draft
 import ./letter { Outcome }
+import ./merit
+import ./monoclinic
 import ./pattern { Pattern }
 import ./queue { Queue, Skipped }
 import ./relay { NotSent, Relay }
 import ./report { Report }
 import ./search
 
-// `time_limit` is the CPU time that one sample may take.
+// `time_limit` is the CPU time that each of a sample's two searches may take.
 pub data Lab { relay: Relay, sender: smtp.Address, settings: search.Settings, time_limit: Duration }
 
 // A sample that stopped the run, as a whole scan queued in place of its peaks would, would stop
@@ -26,7 +28,7 @@ pub fn analyze(
   time_limit: Duration,
 ) -> Outcome {
   limits = tasks.Limits { cpu: :total(time_limit) }
-  indexing = tasks.isolated(limits, f: () => search.index(pattern, settings)) catch stop {
+  others = tasks.isolated(limits, f: () => search.index(pattern, settings)) catch stop {
     warn("the search of {name} was stopped, and its report will say so")
     return :not_indexed(
       if stop.reason is :cpu {
@@ -37,7 +39,13 @@ pub fn analyze(
     )
   }
 
-  :indexed(indexing)
+  if pattern.lines.size < merit.lines_needed { return :indexed(others) }
+  all = tasks.isolated(limits, f: () => monoclinic.index(pattern, others.cells, settings)) catch _ {
+    warn("the monoclinic search of {name} was stopped, and its report will say so")
+    return :monoclinic_stopped(others)
+  }
+
+  :indexed(all)
 }
 
 // A report that's sent again has the same id, so that a mail program can tell that it's a repeat.

@@ -1,0 +1,103 @@
+#!/usr/bin/env python3
+"""Prints the reports of some known minerals with the built program, $PROGRAM."""
+import os
+import pathlib
+import subprocess
+
+ZIRCONIA = """
+    17.43 24.05 24.437 28.171 31.455 34.138 34.396 35.281 35.875 38.376 38.547 38.802 39.411
+    39.946 40.702 41.128 41.361 43.777 44.797 48.898
+""".split()
+DIOPSIDE = """
+    13.697 18.891 19.941 20.172 24.263 26.655 27.608 29.922 30.263 30.93 31.609 35.041 38.327
+    39.019 40.51 41.935 42.45 42.946 43.57 44.462 46.134 46.614 47.414 47.997
+""".split()
+CORUNDUM = """
+    25.578 35.162 37.781 41.686 43.357 46.18 52.555 57.503 59.738 61.127 61.303 66.521 68.212
+    70.425 74.308 76.883 77.245 80.422 80.692 83.224 84.355 85.141
+""".split()
+
+FOOTER = """
+Cells are ranked by de Wolff's M20, and one below 10 is doubtful. Without
+a merit, they're ranked by how unlikely their matches are to be luck.
+A monoclinic cell needs 20 lines, and twice the M20 of any other system.
+Triclinic cells aren't searched.
+Trials: the first {low_lines} lines, with indices up to {max_index}.
+Limits: edges up to {max_edge} Å, lines within 0.03° of 2θ.
+"""
+
+
+def print_report(name, peaks, *options):
+    lines = ["submitter: ann@lab.example", "wavelength: 1.5406", *peaks]
+    pathlib.Path(name).write_text("\n".join(lines) + "\n")
+    command = [os.environ["PROGRAM"], "--print", name, *options]
+    return subprocess.run(command, capture_output=True, text=True, check=True)
+
+
+def check(name, peaks, section, low_lines=7, max_index=2, max_edge=12):
+    options = f"--cells 1 --low-lines {low_lines} --max-index {max_index} --max-edge {max_edge}"
+    result = print_report(name, peaks, *options.split())
+    footer = FOOTER.format(low_lines=low_lines, max_index=max_index, max_edge=max_edge)
+    assert result.stdout == f"Sample: {name}{section}{footer}" and not result.stderr, result.stdout
+
+
+check("zirconia.txt", ZIRCONIA, """
+20 lines at λ = 1.5406 Å
+  #  lattice            a/Å     b/Å     c/Å  angles/°       V/Å³    M20  missed
+  1  monoclinic P    5.1507  5.2114  5.3175  90 99.23 90  140.89  203.0       0
+  2  orthorhombic C  6.8542  8.0865  5.0823  90 90 90     281.70    5.0      14
+Cell 2 misses 2θ = 24.050, 24.437, 34.138, 34.396, 35.875, 38.376, 38.547, 38.802, 39.946, 40.702, 41.128, 41.361, 43.777, 48.898
+Lines that no cell explains: none
+""")
+
+check("diopside.txt", DIOPSIDE, """
+24 lines at λ = 1.5406 Å
+  #  lattice            a/Å     b/Å     c/Å  angles/°        V/Å³    M20  missed
+  1  monoclinic C    9.7461  8.8987  5.2517  90 105.63 90  438.63  144.3       1
+  2  orthorhombic P  6.0017  8.8990  9.3857  90 90 90      501.28    5.9       8
+Cell 1 misses 2θ = 47.414
+Cell 2 misses 2θ = 24.263, 29.922, 30.930, 39.019, 42.450, 46.134, 47.414, 47.997
+Lines that no cell explains:
+    2θ/°     d/Å
+  47.414  1.9159
+""")
+
+check("short.txt", ZIRCONIA[:19], """
+19 lines at λ = 1.5406 Å
+No merit: M20 needs 20 lines, and this sample has 19.
+  #  lattice            a/Å     b/Å      c/Å  angles/°    V/Å³  M20  missed
+  1  orthorhombic P  5.2106  5.2494  10.1755  90 90 90  278.33    -       6
+Cell 1 misses 2θ = 28.171, 39.946, 40.702, 41.128, 41.361, 44.797
+Lines that no cell explains:
+    2θ/°     d/Å
+  28.171  3.1651
+  39.946  2.2551
+  40.702  2.2150
+  41.128  2.1930
+  41.361  2.1812
+  44.797  2.0215
+""")
+
+check("zirconia.txt", ZIRCONIA, """
+20 lines at λ = 1.5406 Å
+  #  lattice            a/Å     b/Å      c/Å  angles/°    V/Å³  M20  missed
+  1  orthorhombic P  6.3654  9.0780  10.1675  90 90 90  587.53  3.4       8
+Cell 1 misses 2θ = 28.171, 34.138, 35.875, 38.376, 38.547, 39.946, 41.361, 44.797
+Lines that no cell explains:
+    2θ/°     d/Å
+  28.171  3.1651
+  34.138  2.6243
+  35.875  2.5011
+  38.376  2.3437
+  38.547  2.3337
+  39.946  2.2551
+  41.361  2.1812
+  44.797  2.0215
+""", low_lines=3)
+
+check("corundum.txt", CORUNDUM, """
+22 lines at λ = 1.5406 Å
+  #  lattice         a/Å     b/Å      c/Å  angles/°     V/Å³    M20  missed
+  1  hexagonal R  4.7590  4.7590  12.9905  90 90 120  254.79  345.8       0
+Lines that no cell explains: none
+""", low_lines=5, max_index=3, max_edge=14)
