@@ -85,12 +85,12 @@ def new_queue(name, files):
         pathlib.Path(name, file).write_text("\n".join(lines))
 
 
-def minerals_get_their_known_cells_across_a_kill():
+def minerals_get_their_known_cells_across_a_kill(*options):
     shutil.copytree(EXAMPLES, "minerals")
-    # The first run's search is smaller, to save time. The second has the defaults.
+    # The first run's search is smaller, to save time. The second has `options`.
     kill_on_greeting[1] = process = start("minerals", "--no-tls", "--max-edge", "10")
     assert process.wait() == -9 and len(mails) == 1
-    run(0, "minerals", "--no-tls")
+    run(0, "minerals", "--no-tls", *options)
 
     assert [to for to, _ in mails] == ["bo@lab.example", "ann@lab.example"]
     bo, ann = (text for _, text in mails)
@@ -140,17 +140,16 @@ def a_stopped_monoclinic_search_leaves_the_other_cells():
     zirconia = [17.43, 24.05, 24.437, 28.171, 31.455, 34.138, 34.396, 35.281, 35.875, 38.376]
     zirconia += [38.547, 38.802, 39.411, 39.946, 40.702, 41.128, 41.361, 43.777, 44.797, 48.898]
     # With these options, the monoclinic search takes forty times as long as the other.
-    options = ["--max-index", "1", "--low-lines", "20", "--cells", "1"]
+    options = ["--max-index", "1", "--low-lines", "20", "--cells", "1", "--time-limit", "4s"]
     new_queue("slow", {"z": ("ann", zirconia)})
-    whole = section(print_report(0, "slow/z", *options).stdout, "z").splitlines()
-    printed = print_report(0, "slow/z", *options, "--time-limit", "2s")
-    errors = run(0, "slow", "--no-tls", *options, "--time-limit", "2s")
+    printed = print_report(0, "slow/z", *options)
+    errors = run(0, "slow", "--no-tls", *options)
     warning = "nightly-index: the monoclinic search of z was stopped, and its report will say so\n"
     assert errors.endswith(warning) and printed.stderr.endswith(warning)
     assert printed.stdout == mails[0][1]
 
     lines = section(mails[0][1], "z").splitlines()
-    assert whole[2].split()[1] == "monoclinic" and lines[2].split()[1:] == whole[3].split()[1:]
+    assert lines[2] == "  1  orthorhombic P  3.1220  3.5476  4.3780  90 90 90  48.49  3.2      17"
     assert lines[3].startswith("Cell 1 misses") and lines[4] == "Lines that no cell explains:"
     assert lines[-1] == "The monoclinic search was stopped.", lines
 
@@ -182,11 +181,13 @@ def a_sample_is_printed_while_a_run_has_its_queue():
         process.wait()
 
 
-minerals_get_their_known_cells_across_a_kill()
-a_whole_scan_or_a_refused_address_holds_nobody_up()
-a_file_too_large_for_memory_holds_nobody_up()
-a_short_sample_whose_search_is_stopped_is_told_that_it_has_no_merit()
-a_stopped_monoclinic_search_leaves_the_other_cells()
-links_and_unfinished_files_stay_in_the_queue()
-nothing_is_sent_in_plain_text_unless_asked()
-a_sample_is_printed_while_a_run_has_its_queue()
+if __name__ == "__main__":
+    # slow/examples.py runs this one with the default settings.
+    minerals_get_their_known_cells_across_a_kill("--max-edge", "10")
+    a_whole_scan_or_a_refused_address_holds_nobody_up()
+    a_file_too_large_for_memory_holds_nobody_up()
+    a_short_sample_whose_search_is_stopped_is_told_that_it_has_no_merit()
+    a_stopped_monoclinic_search_leaves_the_other_cells()
+    links_and_unfinished_files_stay_in_the_queue()
+    nothing_is_sent_in_plain_text_unless_asked()
+    a_sample_is_printed_while_a_run_has_its_queue()
