@@ -5,6 +5,7 @@ import io
 import settings
 import system
 import zone
+import ./monoclinic
 import ./nightly { Lab }
 import ./preview
 import ./queue { Queue }
@@ -37,6 +38,10 @@ claim before io.read(_, max_bytes) { max_bytes <= 16 << 20 }
 
 // Every sample is searched with the settings that the manager gave.
 claim before search.index(_, used) {
+  any cli.read<Options>(_, _, _, _, _) returned options { is_as_given(used, options) }
+}
+
+claim before monoclinic.index(_, _, used) {
   any cli.read<Options>(_, _, _, _, _) returned options { is_as_given(used, options) }
 }
 

@@ -23,12 +23,16 @@ fn shortlist(quartet: Quartet, first_lines: Pattern, settings: Settings) -> List
     quartets.is_trial(trial.cell, quartet, settings.max_index, settings.criteria.max_edge)
   }
 
+  claim every trial in result { trial.cell.lattice.system is :monoclinic }
+
   criteria = settings.criteria
   var found = List<Candidate>()
   quartets.each_trial(quartet, settings.max_index, criteria.max_edge, cell => {
     invariant every trial in found {
       quartets.is_trial(trial.cell, quartet, settings.max_index, criteria.max_edge)
     }
+
+    invariant every trial in found { trial.cell.lattice.system is :monoclinic }
 
     found.push(Candidate.new(cell, first_lines, criteria.tolerance))
     if found.size - search.batch_size >= shortlist_size {
@@ -55,6 +59,7 @@ spec fn is_refined_trial(
 fn best_from_quartet(quartet: Quartet, pattern: Pattern, settings: Settings) -> List<Candidate> {
   claim every candidate in result { is_refined_trial(candidate.cell, quartet, pattern, settings) }
   claim every candidate in result { ranking.has_its_merit(candidate, pattern) }
+  claim every candidate in result { candidate.cell.lattice.system is :monoclinic }
 
   screened = pattern.lines.first_items(settings.low_lines + extra_screening_lines)
   first_lines = Pattern.new(pattern.wavelength, screened.map(line => line.two_theta))
@@ -68,6 +73,8 @@ fn best_from_quartet(quartet: Quartet, pattern: Pattern, settings: Settings) -> 
 }
 
 fn is_well_ahead(candidate: Candidate, other: Candidate) -> Bool {
+  claim if result { not ranking.outranks(other, candidate) }
+
   candidate.standing is :merit(ours)
     and other.standing is :merit(theirs)
     and ours >= required_lead * theirs
@@ -75,6 +82,33 @@ fn is_well_ahead(candidate: Candidate, other: Candidate) -> Bool {
 
 // Returns the monoclinic cells that deserve a place above `others`.
 fn best_cells(pattern: Pattern, others: [Candidate], settings: Settings) -> List<Candidate> {
+  claim if pattern.lines.size < 20 { result.is_empty() }
+  claim if settings.cell_count >= 0 { result.size <= settings.cell_count }
+  claim ranking.is_best_first(result)
+  claim every candidate in result { ranking.has_its_merit(candidate, pattern) }
+  claim every candidate in result { candidate.cell.lattice.system is :monoclinic }
+
+  // Each cell comes from four different low lines, and was refined against all the lines.
+  claim every candidate in result {
+    any quartet: Quartet {
+      quartets.is_from_low_lines(quartet, pattern, settings.low_lines)
+        and is_refined_trial(candidate.cell, quartet, pattern, settings)
+    }
+  }
+
+  // It has at least twice the merit of each other cell.
+  claim every candidate in result {
+    every other in others {
+      candidate.standing is :merit(ours)
+        and other.standing is :merit(theirs)
+        and ours >= 2.0 * theirs
+    }
+  }
+
+  claim every candidate in result {
+    every other in others { not ranking.outranks(other, candidate) }
+  }
+
   if pattern.lines.size < merit.lines_needed { return [] }
   all = quartets.all(pattern, settings.low_lines)
   found = cores.map(all, quartet => best_from_quartet(quartet, pattern, settings))
@@ -85,7 +119,26 @@ fn best_cells(pattern: Pattern, others: [Candidate], settings: Settings) -> List
   ranking.best(ahead, settings.cell_count)
 }
 
+// `cells` are `others`, unchanged and in their order, after some monoclinic ones.
+pub spec fn only_adds_to(cells: [Candidate], others: [Candidate]) -> Bool {
+  added = cells.size - others.size
+  added >= 0
+    and identical(cells[added..], others)
+    and every candidate in cells[..added] { candidate.cell.lattice.system is :monoclinic }
+}
+
 // `others` are the cells that `search.index` gave for this pattern.
 pub fn index(pattern: Pattern, others: [Candidate], settings: Settings) -> Indexing {
-  Indexing.new(pattern, best_cells(pattern, others, settings) + others, settings.criteria.tolerance)
+  claim only_adds_to(result.cells, others)
+  claim if succeeds {
+    any best_cells(_, _, _) returned found { identical(result.cells, found + others) }
+  }
+
+  claim if ranking.is_best_first(others) { ranking.is_best_first(result.cells) }
+  claim identical(result.pattern, pattern)
+  claim search.accounts_for_lines(result, settings.criteria.tolerance)
+
+  added = best_cells(pattern, others, settings)
+  proof ranking.joined(added, others)
+  Indexing.new(pattern, added + others, settings.criteria.tolerance)
 }

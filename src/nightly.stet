@@ -27,6 +27,22 @@ pub fn analyze(
   settings: search.Settings,
   time_limit: Duration,
 ) -> Outcome {
+  // Whatever becomes of the monoclinic search, the sample keeps the other systems' cells.
+  claim if result is :not_indexed(_) { monoclinic.index never called }
+  claim if result is :indexed(all) {
+    any search.index(_, _) returned others { monoclinic.only_adds_to(all.cells, others.cells) }
+  }
+
+  claim if result is :monoclinic_stopped(kept) {
+    any search.index(_, _) returned others { identical(kept, others) }
+  }
+
+  // It has to beat those cells, on the same pattern.
+  claim before monoclinic.index(searched, cells, _) {
+    identical(searched, pattern)
+      and any search.index(_, _) returned others { identical(cells, others.cells) }
+  }
+
   limits = tasks.Limits { cpu: :total(time_limit) }
   others = tasks.isolated(limits, f: () => search.index(pattern, settings)) catch stop {
     warn("the search of {name} was stopped, and its report will say so")
@@ -68,6 +84,12 @@ pub fn deliver(lab: Lab, night: Str, report: Report) {
 
   // Nobody else's pattern is searched for it.
   claim before search.index(searched, _) {
+    any sample in report.samples {
+      sample.pattern() returns theirs and identical(theirs, searched)
+    }
+  }
+
+  claim before monoclinic.index(searched, _, _) {
     any sample in report.samples {
       sample.pattern() returns theirs and identical(theirs, searched)
     }

@@ -59,6 +59,7 @@ spec fn is_fitted_to(cell: Cell, lines: [Line], criteria: Criteria) -> Bool {
 pub fn refine(trial: Cell, lines: [Line], criteria: Criteria) -> Cell? {
   // Whatever the early stages use, the cell that comes out was fitted to all the lines.
   claim if result is some(refined) { is_fitted_to(refined, lines, criteria) }
+  claim if result is some(refined) { refined.lattice == trial.lattice }
 
   // A trial's error grows with the angle, so that it would give high lines the wrong indices. The
   // low lines therefore go first, where there are enough of them to improve it.

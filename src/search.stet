@@ -12,7 +12,24 @@ pub data Settings { max_index: Size, low_lines: Size, cell_count: Int, criteria:
 // `unexplained` has the lines that none of `cells` indexes.
 pub data Indexing { pattern: Pattern, cells: List<Candidate>, unexplained: List<Line> }
 
+// A line is only called unexplained if it's the pattern's, and none of the listed cells indexes it.
+// And no line goes unmentioned: it's called unexplained, or a listed cell indexes it.
+pub spec fn accounts_for_lines(indexing: Indexing, tolerance: F64) -> Bool {
+  (every line in indexing.unexplained {
+    every candidate in indexing.cells { not refine.indexes(candidate.cell, line, tolerance) }
+  })
+    and (every listed in indexing.unexplained {
+      any line in indexing.pattern.lines { identical(listed, line) }
+    })
+    and every line in indexing.pattern.lines {
+      (any listed in indexing.unexplained { identical(listed, line) })
+        or any candidate in indexing.cells { refine.indexes(candidate.cell, line, tolerance) }
+    }
+}
+
 pub fn Indexing.new(pattern: Pattern, take cells: List<Candidate>, tolerance: F64) -> Indexing {
+  claim accounts_for_lines(result, tolerance)
+
   unexplained = pattern.lines.filter(line => {
     not cells.any(candidate => refine.indexes(candidate.cell, line, tolerance))
   })
@@ -35,12 +52,14 @@ fn best_from_triple(triple: Triple, pattern: Pattern, settings: Settings) -> Lis
   claim before trials.each_trial(_, _, bound, _, _) { bound == settings.max_index }
   claim every candidate in result { is_refined_trial(candidate.cell, triple, pattern, settings) }
   claim every candidate in result { ranking.has_its_merit(candidate, pattern) }
+  claim every candidate in result { candidate.cell.lattice.system is not :monoclinic }
 
   criteria = settings.criteria
   var found = List<Candidate>()
   for lattice in Lattice.all {
     if lattice.system is :monoclinic { continue }  // Three lines can't fix four parameters.
     trials.each_trial(lattice, triple, settings.max_index, criteria, trial => {
+      invariant every candidate in found { candidate.cell.lattice.system is not :monoclinic }
       invariant every candidate in found { ranking.has_its_merit(candidate, pattern) }
       invariant every candidate in found {
         is_refined_trial(candidate.cell, triple, pattern, settings)
@@ -69,25 +88,9 @@ pub fn index(pattern: Pattern, settings: Settings) -> Indexing {
     }
   }
 
-  // A line is only called unexplained if none of the listed cells indexes it.
+  claim every candidate in result.cells { candidate.cell.lattice.system is not :monoclinic }
   claim identical(result.pattern, pattern)
-  claim every line in result.unexplained {
-    every candidate in result.cells {
-      not refine.indexes(candidate.cell, line, settings.criteria.tolerance)
-    }
-  }
-
-  claim every listed in result.unexplained {
-    any line in pattern.lines { identical(listed, line) }
-  }
-
-  // No line goes unmentioned: it's called unexplained, or a listed cell indexes it.
-  claim every line in pattern.lines {
-    (any listed in result.unexplained { identical(listed, line) })
-      or any candidate in result.cells {
-        refine.indexes(candidate.cell, line, settings.criteria.tolerance)
-      }
-  }
+  claim accounts_for_lines(result, settings.criteria.tolerance)
 
   triples = trials.triples(pattern, settings.low_lines)
   found = cores.map(triples, triple => best_from_triple(triple, pattern, settings))
