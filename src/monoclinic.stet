@@ -131,7 +131,12 @@ pub spec fn only_adds_to(cells: [Candidate], others: [Candidate]) -> Bool {
 pub fn index(pattern: Pattern, others: [Candidate], settings: Settings) -> Indexing {
   claim only_adds_to(result.cells, others)
   claim if succeeds {
-    any best_cells(_, _, _) returned found { identical(result.cells, found + others) }
+    any best_cells(searched, rivals, used) returned found {
+      identical(result.cells, found + others)
+        and identical(searched, pattern)
+        and identical(rivals, others)
+        and identical(used, settings)
+    }
   }
 
   claim if ranking.is_best_first(others) { ranking.is_best_first(result.cells) }
@@ -139,6 +144,5 @@ pub fn index(pattern: Pattern, others: [Candidate], settings: Settings) -> Index
   claim search.accounts_for_lines(result, settings.criteria.tolerance)
 
   added = best_cells(pattern, others, settings)
-  proof ranking.joined(added, others)
   Indexing.new(pattern, added + others, settings.criteria.tolerance)
 }

@@ -13,8 +13,8 @@ pub fn print(path: Path, settings: search.Settings, time_limit: Duration) -> u8 
   claim never uses files except [files.read]
 
   shown = path.display()
-  (folder, name) = shown.cut_last('/')
-  sample = Sample.read(name else folder, io.read(path, max_file_bytes)) catch e {
+  name = shown.cut_last('/').1 else shown
+  sample = Sample.read(name, io.read(path, max_file_bytes)) catch e {
     return match e {
       Unowned(why) => {
         reason = system.unquoted_line(why.message)

@@ -61,14 +61,6 @@ pub spec fn is_best_first(cells: [Candidate]) -> Bool {
   }
 }
 
-pub proof fn joined(upper: [Candidate], lower: [Candidate]) {
-  require every above in upper {
-    every below in lower { not outranks(below, above) }
-  }
-
-  claim if is_best_first(upper) and is_best_first(lower) { is_best_first(upper + lower) }
-}
-
 // Returns the best `count` different cells. Many trials refine to nearly the same one.
 pub fn best(candidates: [Candidate], count: Int) -> List<Candidate> {
   claim is_best_first(result)
