@@ -1,7 +1,7 @@
 # Notes
 
 ## Open questions
-None.
+- **Should a monoclinic cell be listed if it beats a larger cell of another system, but by less than twice?** It isn't, as the ticket says. So at the default settings, diopside (test/minerals.py) gets only an orthorhombic C cell of twice its volume, with an M20 of 105.6 against the true cell's 144.3. The true cell appears with `--max-edge 12`.
 
 ## Rules that must always hold
 1. My results are mailed to me and to nobody else.
@@ -29,7 +29,7 @@ None.
 - A night that can't be read, as when its `.sent` record is damaged, waits until it's mended, and the other nights go on. Removing the record sends the whole night again. A record that can't be saved ends the run, with exit code 2.
 - A wavelength is 0.01 to 100 Å.
 - A trial is dropped if its three lines disagree, or if it has an edge above `--max-edge` before or after refinement.
-- Only a sample of twenty lines or more is searched for monoclinic cells, and not every trial is tried. Triclinic cells aren't wanted.
+- Only a sample of twenty lines or more is searched for monoclinic cells.
 - A monoclinic cell has b as its unique axis. a is the shortest lattice vector at right angles to b, or for C the shortest that keeps the ab face centered. c is the shortest that completes the cell, and β is at least 90°. `--max-edge` applies to these edges.
 - A monoclinic cell is listed only if its M20 is at least twice the best of the other systems', or they have no cell. The best `--cells` of those are listed in addition to the other systems' `--cells`.
 - An impurity among the first twenty lines counts in M20, at its distance from the nearest calculated line.

@@ -1,8 +1,8 @@
 # Nightly Indexing Reports
 
-`nightly-index` indexes a queue of powder diffraction patterns. For each sample it forms trial cells from triples of low-angle lines, refines them against all the lines, and ranks them by de Wolff's M20. Each submitter gets one email with their best cells, and the lines that none of those explains.
+`nightly-index` indexes a queue of powder diffraction patterns. For each sample it forms trial cells from three or four low-angle lines, refines them against all the lines, and ranks them by de Wolff's M20. Each submitter gets one email with their best cells, and the lines that none of those explains.
 
-It searches the eleven cubic, hexagonal (and rhombohedral), tetragonal and orthorhombic lattices. It can't find a monoclinic or triclinic cell.
+It searches the eleven cubic, hexagonal (and rhombohedral), tetragonal and orthorhombic lattices from triples of lines, and the two monoclinic ones from sets of four. It can't find a triclinic cell.
 
 ## Queuing a sample
 Put a text file in the queue folder. Its name is the sample's name, so choose one that nobody else is using that day.
@@ -21,7 +21,7 @@ Build it with `stet build`, and keep the files in tmp/ together. With your own r
     cp -r examples/queue tmp/queue
     tmp/main tmp/queue --relay localhost:2525 --from xrd@lab.example --no-tls
 
-Without `--no-tls`, the relay has to offer STARTTLS and a trusted certificate (`SSL_CERT_FILE` can name the lab's own). There's no sign-in. `--max-index` is the bound on a trial's Miller indices, 3 by default, and `--help` lists the other settings. A sample of 25 lines takes about ten seconds on four cores, and one of 100 about thirty.
+Without `--no-tls`, the relay has to offer STARTTLS and a trusted certificate (`SSL_CERT_FILE` can name the lab's own). There's no sign-in. `--max-index` is the bound on a trial's Miller indices, 3 by default, and `--help` lists the other settings. A sample of 25 lines takes about eleven seconds on four cores, and one of 100 up to a minute and a half.
 
 The run moves the samples to `pending/DATE/` in the queue, and from there to `reported/DATE/` once they've all been mailed.
 
@@ -40,6 +40,15 @@ To try one sample with other settings:
 
 This writes the text of the sample's email to standard output, even while a run has its queue, and needs no `--relay` or `--from`. It exits with 0, also when the text explains a mistake in the file. If the file can't be read, or would be mailed to nobody, it says why on standard error and exits with 1.
 
+## How well monoclinic cells are found
+Not every monoclinic trial is tried. Of a trial's four lines, the lower two get indices with |h| + |k| + |l| up to 3 and the upper two up to 4, or up to `--max-index` if that's larger. For each four lines, only the hundred trials that best index the first lines are refined.
+
+This was measured at the default settings, on 80 calculated patterns of 25 lines, half P and half C. They had edges of 4 to 13 Å, β of 92° to 120°, errors of 0.005° and a fifth of their lines absent.
+- The true cell came first for 75. In the other five, no four of the first seven lines fix the cell, and it takes a larger `--low-lines`.
+- The median sample took 43 seconds of CPU time. That's 1.4 times as long as without the monoclinic search, and the worst was 1.9 times.
+
+`PROGRAM=tmp/main slow/monoclinic.py 80` repeats the measurement. The gate doesn't run the scripts in slow/.
+
 ## What's proved, and what's tested
 Proved, about the mail:
 - A mail has one recipient, who is the submitter of every sample in its report, and nothing else uses the network. No other sample's lines are searched for it.
@@ -47,9 +56,13 @@ Proved, about the mail:
 - A night's samples are grouped into one report for each submitter, with each of their samples once. Collecting the files is only tested.
 - The text that's given to the relay has one "Sample:" line for each of the report's samples, and no others. Before the next comes a "No merit:" line exactly when the file has a mistake or under twenty peaks. Reading the file, and the rest of the text, are only tested.
 
+Proved, about printing: with `--print`, the program doesn't use the network, and only reads files. What it prints is only tested.
+
 Proved, about the cells. A search that found none would meet these too, so finding them is only tested:
 - Every search uses the options that the manager gave.
-- Each listed cell comes from a trial on three different lines among the first `--low-lines`, with no Miller index above `--max-index`. Solving for the trial's cell is only tested.
+- Each listed cell comes from a trial on three different lines among the first `--low-lines`, or four if it's monoclinic, with no Miller index beyond ±`--max-index`. Solving for the trial's cell, and its setting, are only tested.
+- The monoclinic search only adds cells above the others, which stay as they were, and in their order, even if it's stopped. Writing them in the email is only tested.
+- It adds at most `--cells`, each with at least twice the M20 of every other system's listed cell, and none to a sample of under twenty lines. That it adds the best of those is only tested.
 - The last fit of each listed cell is offered all of the sample's lines, and takes every one that's indexed at that point. The least squares are only tested.
 - A listed cell has a merit exactly when its sample has twenty lines or more. It's that cell's own, and no line after the twentieth affects the merit of a given cell. The formula is only tested.
 - The search returns its cells best first, and making a shortlist never drops the best.
@@ -63,7 +76,9 @@ Proved, about the queue. These are about one run's calls, and a run that sent no
 
 Tested:
 - Calculated lines, M20 and the unexplained lines, against the textbook formulas on generated crystals, and M20 against values worked by hand. The tolerance, for electrons, X-rays and neutrons.
-- Refinement and the search, on a pattern for each lattice, and on quartz, barite and silicon. On small searches, no trial is skipped and the first cell is the best of them all.
+- Refinement and the search, on a pattern for each lattice, and on quartz, barite, silicon, corundum, zirconia and diopside. On small searches, no triple's trial is skipped and the first cell is the best of them all.
+- A monoclinic cell's setting, against a search for its lattice's shortest vectors. The time limit of each search.
+- That a printed report is the email's text, and printing while a run has the queue.
 - Reading generated files, odd names and addresses, and the email's rows, misses and unexplained lines.
 - Many nights in a row against a plain list, with reused names and a relay that's down. Damaged nights, misplaced samples and a file that's too large for memory.
 - Restarts, by simulating kills, power cuts, disk errors and a failing relay, in up to three runs in a row, and two runs at once.
