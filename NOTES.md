@@ -33,7 +33,7 @@
 - A monoclinic cell has b as its unique axis. a is the shortest lattice vector at right angles to b, or for C the shortest that keeps the ab face centered. c is the shortest that completes the cell, and β is at least 90°. `--max-edge` applies to these edges.
 - A monoclinic cell is listed only if its M20 is at least twice the best of the other systems', or they have no cell. The best `--cells` of those are listed in addition to the other systems' `--cells`.
 - An impurity among the first twenty lines counts in M20, at its distance from the nearest calculated line.
-- N20 counts the different lines that the centering allows, up to the twentieth observed line or the calculated line nearest to it, whichever is higher. Glide planes and screw axes aren't considered.
+- N20 counts the different lines that the centering allows, up to the twentieth observed line or the calculated line nearest to it, whichever is higher. Lines whose Q agree to a billionth are one. Glide planes and screw axes aren't considered.
 - A perfect fit has a large but finite M20, since the mean discrepancy counts as at least Q20 / 10⁷.
 - Cells of one lattice whose edges agree within 0.2%, and β within 0.2°, are listed once. Merits are rounded to eight digits, and a tie goes to the higher symmetry.
 - A sample with 3 to 19 lines still gets cells, ranked by how unlikely their matches are to be luck. One with fewer gets none.

@@ -55,7 +55,14 @@ test "each different line is counted once" (
 ) {
   crystal = Crystal.new(lattice, a, b, c, beta)
   q = F64(place) / 1000.0
-  expect crystal.cell().count_lines_up_to(q) == crystal.q_values(q * (1.0 + 1e-9)).size
+  expect crystal.cell().count_lines_up_to(q)
+    == crystals.line_count(crystal.q_values(q * (1.0 + 1e-9)))
+}
+
+test "two lines that agree to a billionth by chance are one" {
+  // They're 020 and 20-1, the last two of twelve.
+  crystal = Crystal.new(:monoclinic_c, 4522, 4522, 11_332, 10_151)
+  expect crystal.q_values(0.196).size == 12 and crystal.cell().count_lines_up_to(0.196) == 11
 }
 
 test "a primitive cube has no line 7 or 15, and 300 is the same line as 221" {

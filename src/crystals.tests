@@ -91,6 +91,16 @@ pub fn Crystal.q_values(self, limit: F64) -> List<F64> {
   different
 }
 
+// Counts the lines among these values of Q, which are in order. Those within a billionth are one.
+pub fn line_count(values: [F64]) -> Int {
+  var count = values.size
+  for at in 1..values.size {
+    if values[at] / values[at - 1] <= 1.000_000_001 { count -= 1 }
+  }
+
+  count
+}
+
 pub fn two_theta(q: F64) -> TwoTheta { 2.0 * (copper * q.sqrt() / 2.0).asin().to_degrees() }
 
 pub fn q_of(angle: TwoTheta) -> F64 { (2.0 * (angle / 2.0).to_radians().sin() / copper).powi(2) }
@@ -125,6 +135,6 @@ pub fn Crystal.m20(self, angles: [TwoTheta]) -> F64 {
     observed.map(q => calculated.min_by(value => (value - q).abs()) else panic("it has lines"))
   var total = 0.0
   for i, q in observed { total += (q - nearest[i]).abs() }
-  n20 = calculated.count(value => value <= max(observed[19], nearest[19]))
+  n20 = line_count(calculated.filter(value => value <= max(observed[19], nearest[19])))
   observed[19] / (2.0 * (total / 20.0) * F64(n20))
 }
