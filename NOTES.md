@@ -1,7 +1,7 @@
 # Notes
 
 ## Open questions
-- **Should a monoclinic cell be listed if it beats a larger cell of another system, but by less than twice?** It isn't, as the ticket says. So at the default settings, diopside (test/minerals.py) gets only an orthorhombic C cell of twice its volume, with an M20 of 105.6 against the true cell's 144.3. The true cell appears with `--max-edge 12`.
+- **Should weak peaks count in M20?** They do. The ticket says that a sample is indexed without them, but it doesn't name M20, which SPEC.md takes from exactly the first twenty observed lines (rule 5). So weak noise among those lowers the true cell's merit, and can put a wrong cell above it, which no `--weak` mends.
 
 ## Rules that must always hold
 1. My results are mailed to me and to nobody else.
@@ -12,6 +12,8 @@
 6. My cells are listed best first, and a line is called unexplained only if none of them explains it.
 7. Looking for monoclinic cells never removes, changes or reorders the other cells in my report.
 8. Printing a report mails nothing and changes no file.
+9. No trial is formed from a weak peak of mine, and no cell is refined against one.
+10. If none of my peaks is weak, my report's text is the same as without the intensities.
 
 ## Other rules
 - A night is one run's worth of samples, named by the local date. A second run on a date that finds new samples makes `DATE.2`, with reports of its own.
@@ -23,20 +25,24 @@
 - A file without exactly one valid submitter, or of over 16 MiB, is mailed to nobody. It stays in `pending/`, and each run tells the manager. Any other mistake in a file is explained in its submitter's report, and the sample gets no cells and no merit.
 - A file that's put straight into `pending/` isn't reported, and each run tells the manager.
 - Folders, links and files that the system knows are open for writing stay in the queue. A file doesn't wait for being fresh, so any other half-copied one is reported with the peaks that it has so far.
-- Lines are sorted by angle, so the first twenty are the lowest. A position that's repeated is one line. There's no zero-point correction.
+- Lines are sorted by angle, so the first twenty are the lowest. A position that's repeated is one line, with the highest of its intensities. There's no zero-point correction.
 - A file's lines end in LF or CR LF, and not in a lone CR. A submitter's comment has to follow a space or a tab.
 - A control character in a sample's name is shown as `�` in the email.
 - A night that can't be read, as when its `.sent` record is damaged, waits until it's mended, and the other nights go on. Removing the record sends the whole night again. A record that can't be saved ends the run, with exit code 2.
+- Only a file's first mistake is explained. A line whose first word isn't a 2θ is no peak, so what follows that word doesn't make the other peaks need intensities.
+- A peak at exactly `--weak` percent of the highest isn't weak, nor is one that's short of that only by rounding error, a part in 10¹⁵. If every intensity is zero, none is weak.
+- Weak peaks still count as lines: in the section's count, in the twenty that a merit and a monoclinic search need, and in ranking the cells, with or without a merit.
+- Weak peaks are listed only in a section that has cells or `No cell was found.`, and so not for a sample that isn't indexed.
 - A wavelength is 0.01 to 100 Å.
 - A trial is dropped if its three lines disagree, or if it has an edge above `--max-edge` before or after refinement.
 - Only a sample of twenty lines or more is searched for monoclinic cells.
 - A monoclinic cell has b as its unique axis. a is the shortest lattice vector at right angles to b, or for C the shortest that keeps the ab face centered. c is the shortest that completes the cell, and β is at least 90°. `--max-edge` applies to these edges.
-- A monoclinic cell is listed only if its M20 is at least twice the best of the other systems', or they have no cell. The best `--cells` of those are listed in addition to the other systems' `--cells`.
+- A monoclinic cell is listed only if its M20 is at least 1.3 times the best of the other systems', or they have no cell. The best `--cells` of those are listed in addition to the other systems' `--cells`.
 - An impurity among the first twenty lines counts in M20, at its distance from the nearest calculated line.
 - N20 counts the different lines that the centering allows, up to the twentieth observed line or the calculated line nearest to it, whichever is higher. Lines whose Q agree to a billionth are one. Glide planes and screw axes aren't considered.
 - A perfect fit has a large but finite M20, since the mean discrepancy counts as at least Q20 / 10⁷.
 - Cells of one lattice whose edges agree within 0.2%, and β within 0.2°, are listed once. Merits are rounded to eight digits, and a tie goes to the higher symmetry.
-- A sample with 3 to 19 lines still gets cells, ranked by how unlikely their matches are to be luck. One with fewer gets none.
+- A sample with 3 to 19 lines still gets cells, ranked by how unlikely their matches are to be luck. One with under three that aren't weak gets none.
 - "No cell explains" means none of the cells that the report lists. Each cell's own misses are listed too.
 - A sample whose search passes `--time-limit` (an hour of CPU time) is reported as not indexed, and isn't tried again once that report has gone. If it's short, it's told that it has no merit too.
 - The monoclinic search comes second, with a `--time-limit` of its own. If it's stopped, the sample keeps its other cells, its section says so, and the manager is warned.
