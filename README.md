@@ -62,7 +62,7 @@ Proved, about the cells. A search that found none would meet these too, so findi
 - Every search uses the options that the manager gave.
 - Each listed cell comes from a trial on three different lines among the first `--low-lines`, or four if it's monoclinic, with no Miller index beyond ±`--max-index`. Solving for the trial's cell, and its setting, are only tested.
 - The monoclinic search only adds cells above the others, which stay as they were, and in their order, even if it's stopped. Writing them in the email is only tested.
-- It adds at most `--cells`, each with at least twice the M20 of every other system's listed cell, and none to a sample of under twenty lines. That it adds the best of those is only tested.
+- It adds at most `--cells`, each with at least 1.3 times the M20 of every other system's listed cell, and none to a sample of under twenty lines. That it adds the best of those is only tested.
 - The last fit of each listed cell is offered all of the sample's lines, and takes every one that's indexed at that point. The least squares are only tested.
 - A listed cell has a merit exactly when its sample has twenty lines or more. It's that cell's own, and no line after the twentieth affects the merit of a given cell. The formula is only tested.
 - The search returns its cells best first, and making a shortlist never drops the best.

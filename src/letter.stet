@@ -171,7 +171,7 @@ fn footer(settings: Settings) -> List<Text> {
   [
     "Cells are ranked by de Wolff's M20, and one below 10 is doubtful. Without",
     "a merit, they're ranked by how unlikely their matches are to be luck.",
-    "A monoclinic cell needs 20 lines, and twice the M20 of any other system.",
+    "A monoclinic cell needs 20 lines, and 1.3 times any other system's M20.",
     "Triclinic cells aren't searched.",
     "Trials: the first {settings.low_lines} lines, with indices up to {settings.max_index}.",
     "Limits: edges up to {max_edge} Å, lines within {tolerance}° of 2θ.",

@@ -574,7 +574,7 @@ test "--print explains a mistake, under the file's name without its folders" wit
 
         Cells are ranked by de Wolff's M20, and one below 10 is doubtful. Without
         a merit, they're ranked by how unlikely their matches are to be luck.
-        A monoclinic cell needs 20 lines, and twice the M20 of any other system.
+        A monoclinic cell needs 20 lines, and 1.3 times any other system's M20.
         Triclinic cells aren't searched.
         Trials: the first 7 lines, with indices up to 3.
         Limits: edges up to 30 Å, lines within 0.03° of 2θ.

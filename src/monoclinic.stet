@@ -16,7 +16,7 @@ const shortlist_size = 100
 const extra_screening_lines = 5
 
 // A fourth parameter flatters M20, so a cell has to beat the other systems' by this factor.
-const required_lead = 2.0
+const required_lead = 1.3
 
 fn shortlist(quartet: Quartet, first_lines: Pattern, settings: Settings) -> List<Candidate> {
   claim every trial in result {
@@ -96,12 +96,12 @@ fn best_cells(pattern: Pattern, others: [Candidate], settings: Settings) -> List
     }
   }
 
-  // It has at least twice the merit of each other cell.
+  // It has at least 1.3 times the merit of each other cell.
   claim every candidate in result {
     every other in others {
       candidate.standing is :merit(ours)
         and other.standing is :merit(theirs)
-        and ours >= 2.0 * theirs
+        and ours >= 1.3 * theirs
     }
   }
 

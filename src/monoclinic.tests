@@ -41,15 +41,15 @@ test "it takes twenty lines, and enough low ones to fix the cell" {
     == (count == 20 and low_lines == 5)
 }
 
-test "a cell is listed at exactly twice the best other merit, and not below that" {
+test "a cell is listed at exactly 1.3 times the best other merit, and not below that" {
   pattern = primitive.pattern(20, 0.005)
   [first, second] = index(pattern, [], settings(1)).cells else panic("two were asked for")
   expect merit_of(first) > merit_of(second)
   for (ours, listed) in [(second, 2), (first, 1)] {
-    others: List<Candidate> = [cube_with_merit(merit_of(ours) / 2.0), cube_with_merit(0.1)]
+    others: List<Candidate> = [cube_with_merit(merit_of(ours) / 1.3), cube_with_merit(0.1)]
     expect index(pattern, others, settings(1)).cells == [first, second][..listed] + others
 
-    better: List<Candidate> = [cube_with_merit(merit_of(ours) / 1.999_999), cube_with_merit(0.1)]
+    better: List<Candidate> = [cube_with_merit(merit_of(ours) / 1.299_999), cube_with_merit(0.1)]
     expect index(pattern, better, settings(1)).cells == [first, second][..listed - 1] + better
   }
 }
@@ -107,7 +107,7 @@ test "the list is the other cells, below monoclinic ones that the textbook puts 
   for at, found in added {
     expected = Crystal.of(found.cell).m20(angles)
     expect merit_of(found).is_near(expected, 1e-6 * expected)
-    expect others.all(other => merit_of(found) >= 2.0 * merit_of(other))
+    expect others.all(other => merit_of(found) >= 1.3 * merit_of(other))
     expect found.cell.edges().all(edge => edge <= 12.0) and found.cell.beta() >= 90.0
     expect not added[..at].any(above => above.cell.is_same_as(found.cell))
   }

@@ -20,7 +20,7 @@ CORUNDUM = """
 FOOTER = """
 Cells are ranked by de Wolff's M20, and one below 10 is doubtful. Without
 a merit, they're ranked by how unlikely their matches are to be luck.
-A monoclinic cell needs 20 lines, and twice the M20 of any other system.
+A monoclinic cell needs 20 lines, and 1.3 times any other system's M20.
 Triclinic cells aren't searched.
 Trials: the first {low_lines} lines, with indices up to {max_index}.
 Limits: edges up to {max_edge} Å, lines within 0.03° of 2θ.
@@ -61,6 +61,19 @@ Lines that no cell explains:
     2θ/°     d/Å
   47.414  1.9159
 """)
+
+# With longer edges, an orthorhombic cell of twice the volume comes close to the true one.
+check("diopside.txt", DIOPSIDE, """
+24 lines at λ = 1.5406 Å
+  #  lattice            a/Å      b/Å     c/Å  angles/°        V/Å³    M20  missed
+  1  monoclinic C    9.7461   8.8987  5.2517  90 105.63 90  438.63  144.3       1
+  2  orthorhombic C  5.2518  18.7713  8.8987  90 90 90      877.26  105.6       1
+Cell 1 misses 2θ = 47.414
+Cell 2 misses 2θ = 47.414
+Lines that no cell explains:
+    2θ/°     d/Å
+  47.414  1.9159
+""", max_edge=19)
 
 check("short.txt", ZIRCONIA[:19], """
 19 lines at λ = 1.5406 Å
