@@ -13,6 +13,8 @@ Put a text file in the queue folder. Its name is the sample's name, so choose on
     47.303
     56.122
 
+Each 2θ may be followed, after spaces or tabs, by its intensity, as in `28.442 1000`. If one peak has an intensity, they all need one.
+
 M20 needs twenty lines, and a file can have up to 16 MiB. A name that starts with a dot is ignored, so copy a file in under such a name and rename it if a run may be starting.
 
 ## Running a night

@@ -102,6 +102,14 @@ test "a mistake in a file is explained, with its line" {
     ("20", "the file has no wavelength line"),
     ("wavelength: Cu", "line 2 isn't a wavelength from 0.01 to 100 Å"),
     ("wavelength: 1\nwavelength: 2", "line 3 gives a second wavelength"),
+    (
+      "wavelength: 1.5406\n28.442\n47.303 550\n56.122",
+      "line 3 needs one intensity, of zero or more",
+    ),
+    (
+      "wavelength: 1.5406\n28.442 1000\n47.303 -5\n56.122 300 0.08",
+      "line 4 needs one intensity, of zero or more",
+    ),
   )
 
   sample = Sample.read("s", "submitter: ann@lab.example\n{body}")

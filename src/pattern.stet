@@ -6,19 +6,31 @@ pub type Wavelength = F64 where 0.01 <= it <= 100.0
 // In degrees.
 pub type TwoTheta = F64 where 0.0 < it < 180.0
 
+// In any unit. A file without intensities gives every peak 0.
+pub type Intensity = F64 where 0.0 <= it <= F64.max_value()
+
+pub data Peak { two_theta: TwoTheta, intensity: Intensity }
+
 // `q` is 1/d², in 1/Å². `q_per_degree` is how fast it grows with 2θ at this line.
-pub data Line { wavelength: Wavelength, two_theta: TwoTheta, q: F64, q_per_degree: F64 }
+pub data Line {
+  wavelength: Wavelength,
+  two_theta: TwoTheta,
+  intensity: Intensity,
+  q: F64,
+  q_per_degree: F64,
+}
 
 fn q_at(wavelength: Wavelength, two_theta: F64) -> F64 {
   inverse_d = 2.0 * (two_theta / 2.0).to_radians().sin() / wavelength
   inverse_d * inverse_d
 }
 
-pub fn Line.new(wavelength: Wavelength, two_theta: TwoTheta) -> Line {
+pub fn Line.new(wavelength: Wavelength, two_theta: TwoTheta, intensity: Intensity = 0.0) -> Line {
   q_per_radian = 2.0 * two_theta.to_radians().sin() / (wavelength * wavelength)
   Line {
     wavelength,
     two_theta,
+    intensity,
     q: q_at(wavelength, two_theta),
     q_per_degree: q_per_radian.to_radians(),
   }
@@ -45,31 +57,45 @@ pub type Pattern { pub readonly wavelength: Wavelength, pub readonly lines: List
     every i in 0..j { @lines[i].two_theta < @lines[j].two_theta }
   }
 
-// The positions may come in any order. One that's repeated is a single line.
-pub fn Pattern.new(wavelength: Wavelength, positions: [TwoTheta]) -> Pattern {
-  // No peak is lost, and none is made up.
-  claim every position in positions {
-    any line in result.lines { line.two_theta == position }
+// The peaks may come in any order. A position that's repeated is a single line.
+pub fn Pattern.of_peaks(wavelength: Wavelength, peaks: [Peak]) -> Pattern {
+  // No peak is lost, and none is made up. A line has the highest intensity at its position.
+  claim every peak in peaks {
+    any line in result.lines {
+      line.two_theta == peak.two_theta and line.intensity >= peak.intensity
+    }
   }
 
   claim every line in result.lines {
-    any position in positions { identical(line, Line.new(wavelength, position)) }
+    any peak in peaks {
+      identical(line, Line.new(wavelength, peak.two_theta, peak.intensity))
+    }
   }
 
   var lines = List<Line>()
-  sorted = positions.sorted_by(angle => angle)
-  for at, position in sorted {
+  sorted = peaks.sorted_by(peak => (peak.two_theta, -peak.intensity))
+  for at, peak in sorted {
     invariant every done in 0..at {
-      any line in lines { line.two_theta == sorted[done] }
+      any line in lines {
+        line.two_theta == sorted[done].two_theta and line.intensity >= sorted[done].intensity
+      }
     }
 
-    invariant if lines.last() is some(previous) { at > 0 and previous.two_theta == sorted[at - 1] }
+    invariant if lines.last() is some(previous) {
+      at > 0
+        and previous.two_theta == sorted[at - 1].two_theta
+        and previous.intensity >= sorted[at - 1].intensity
+    }
 
-    if lines.last() is some(previous) and previous.two_theta >= position { continue }
-    lines.push(Line.new(wavelength, position))
+    if lines.last() is some(previous) and previous.two_theta >= peak.two_theta { continue }
+    lines.push(Line.new(wavelength, peak.two_theta, peak.intensity))
   }
 
   Pattern { wavelength, lines }
+}
+
+pub fn Pattern.new(wavelength: Wavelength, positions: [TwoTheta]) -> Pattern {
+  Pattern.of_peaks(wavelength, positions.map(two_theta => Peak { two_theta, intensity: 0.0 }))
 }
 
 test "silicon's first line has its known spacing" {

@@ -2,9 +2,9 @@
 //
 //     submitter: ann@lab.example
 //     wavelength: 1.5406
-//     28.442  # Each other line is a peak's 2θ, in degrees.
+//     28.442 1000  # Each other line is a peak's 2θ in degrees, and perhaps its intensity.
 import smtp
-import ./pattern { Pattern, TwoTheta, Wavelength }
+import ./pattern { Intensity, Pattern, Peak, TwoTheta, Wavelength }
 
 // This is room for a million peaks, far more than can be searched. A detector's raw data, queued by
 // mistake, may not fit in memory, and would then end every run.
@@ -29,6 +29,7 @@ pub type Mistake =
   | bad_wavelength(line_number: Int)
   | second_wavelength(line_number: Int)
   | bad_position(line_number: Int)
+  | bad_intensity(line_number: Int)
 
 pub fn Mistake.message(self) -> Text {
   match self {
@@ -36,10 +37,14 @@ pub fn Mistake.message(self) -> Text {
     :bad_wavelength(line_number) => "line {line_number} isn't a wavelength from 0.01 to 100 Å"
     :second_wavelength(line_number) => "line {line_number} gives a second wavelength"
     :bad_position(line_number) => "line {line_number} isn't one 2θ between 0 and 180 degrees"
+    :bad_intensity(line_number) => "line {line_number} needs one intensity, of zero or more"
   }
 }
 
-type Entry = blank | submitter(Str) | wavelength(Str) | position(Str)
+// A peak's `rest` is whatever comes between its position and any comment.
+type Entry = blank | submitter(Str) | wavelength(Str) | peak(position: Str, rest: Str)
+
+const separators = ascii_set(" \t")
 
 fn parse_entry(line: Str) -> Entry {
   (key, value) = line.cut(':')
@@ -52,8 +57,10 @@ fn parse_entry(line: Str) -> Entry {
     if key.trim().equals_no_case_ascii("wavelength") { return :wavelength(rest.cut('#').0.trim()) }
   }
 
-  position = line.cut('#').0.trim()
-  if position.is_empty() { :blank } else { :position(position) }
+  peak = line.cut('#').0.trim()
+  if peak.is_empty() { return :blank }
+  end = peak.bytes.find_in(separators) else peak.size
+  :peak(peak[..end], peak[end..].trim_chars(separators))
 }
 
 // A domain is the same in any case. Only its mail server knows whether the part before the @ is, so
@@ -100,10 +107,18 @@ pub fn Sample.read(name: Str, contents: [u8]) -> Sample {
 
 fn parse_wavelength(text: Str) -> Wavelength? { Wavelength.of(try text.to_float()) }
 fn parse_position(text: Str) -> TwoTheta? { TwoTheta.of(try text.to_float()) }
+fn parse_intensity(text: Str) -> Intensity? { Intensity.of(try text.to_float()) }
+
+fn has_more_than_position(line: Str) -> Bool {
+  :peak(position, rest) = parse_entry(line) else return false
+  not rest.is_empty() and parse_position(position) is not none
+}
 
 pub fn Sample.pattern(self) -> Pattern {
-  var wavelength: Wavelength? = none, positions = List<TwoTheta>()
-  for index, line in @text.lines() {
+  lines = @text.lines()
+  needs_intensities = lines.any(has_more_than_position)
+  var wavelength: Wavelength? = none, peaks = List<Peak>()
+  for index, line in lines {
     line_number = index + 1
     match parse_entry(line) {
       :blank | :submitter(_) => {}
@@ -112,11 +127,18 @@ pub fn Sample.pattern(self) -> Pattern {
         value = parse_wavelength(written) else fail Mistake.bad_wavelength(line_number)
         wavelength = value
       }
-      :position(written) => {
-        positions.push(parse_position(written) else fail Mistake.bad_position(line_number))
+      :peak(position, rest) => {
+        two_theta = parse_position(position) else fail Mistake.bad_position(line_number)
+        intensity: Intensity = if needs_intensities {
+          parse_intensity(rest) else fail Mistake.bad_intensity(line_number)
+        } else {
+          0.0
+        }
+
+        peaks.push(Peak { two_theta, intensity })
       }
     }
   }
 
-  Pattern.new(wavelength else fail Mistake.no_wavelength, positions)
+  Pattern.of_peaks(wavelength else fail Mistake.no_wavelength, peaks)
 }

@@ -47,8 +47,34 @@ test "a wavelength is given once, and is in range" {
 }
 
 test "a position is one number between 0 and 180" {
-  bad = each("0", "180", "-5", "nan", "inf", "1e999", "20,5", "20.5 100", "unit: d")
+  bad = each("0", "180", "-5", "nan", "inf", "1e999", "20,5", "200 100", "unit: d", "20\r30")
   expect positions_in("wavelength: 1\n10\n{bad}") fails Mistake.bad_position(4)
+}
+
+fn intensities_in(peaks: Str) -> List<F64> {
+  sample = Sample.read("s", "submitter: ann@lab.example\nwavelength: 1\n{peaks}")
+  sample.pattern().lines.map(line => F64(line.intensity))
+}
+
+test "an intensity follows its position, and a repeated position takes its highest" {
+  expect intensities_in("30\t0\n10  2.5# big\n20 \t 1e308 \r\n") == [2.5, 1e308, 0.0]
+  expect intensities_in("10 1\n10.0 3\n20 5\n10 2\n20 0") == [3.0, 5.0]
+  expect intensities_in("10 # 5\n20\t\n30#7") == [0.0, 0.0, 0.0]
+}
+
+test "an intensity is one finite number, zero or more" {
+  bad = each("", "# 5", "-5", "-0.001", "nan", "inf", "1e999", "1,5", "strong", "300 0.08", "\r5")
+  expect intensities_in("10 1\n20 {bad}\n30") fails Mistake.bad_intensity(4)
+}
+
+test "whatever follows one peak's position, the peaks before it need intensities too" {
+  expect intensities_in("10\n20.5 {each("100", "-5", "strong")}") fails Mistake.bad_intensity(3)
+  expect intensities_in("10 strong") fails Mistake.bad_intensity(3)
+}
+
+test "the first mistake is the one that's reported" {
+  expect intensities_in("10\noops\n20 5") fails Mistake.bad_intensity(3)
+  expect intensities_in("oops\n10\n20 5") fails Mistake.bad_position(3)
 }
 
 table Who | written: Str       | address: Str {
@@ -59,8 +85,8 @@ table Who | written: Str       | address: Str {
 }
 
 // A peak is in thousandths of a degree. A comment may name anyone, and that mustn't count.
-type Peak = Int where 1 <= it <= 179_999
-type Row = submitter(Who) | peak(Peak) | comment(Who) | blank
+type Angle = Int where 1 <= it <= 179_999
+type Row = submitter(Who) | peak(Angle) | comment(Who) | blank
 
 table Gap       | text: Str {
   space         | " "
@@ -100,5 +126,25 @@ test "a file reads as it was written, whatever its order, comments, spacing and 
         == peaks.keys().sorted().map(peak => F64(peak) / 1000.0)
     }
     else => expect submitter_of(text) fails Unowned.two_submitters
+  }
+}
+
+// With so few positions, they're often repeated.
+type Degrees = Int where 1 <= it <= 5
+
+test "each position gets its highest intensity, unless a peak lacks one that another has" (
+  rows: List<(Degrees, Gap, u8?)>,
+) {
+  var text = "", highest = Map<Int, Int>()
+  for (angle, gap, intensity) in rows {
+    text.add("{angle}{gap.text}{intensity.map(value => "{value}") else ""}{gap.text}# 7\n")
+    edit most = highest.get_or_insert(angle, 0)
+    most = max(most, Int(intensity else 0))
+  }
+
+  if rows.any(row => row.2 is not none) and rows.find_where(row => row.2 is none) is some(at) {
+    expect intensities_in(text) fails Mistake.bad_intensity(at + 3)
+  } else {
+    expect intensities_in(text) == highest.keys().sorted().map(angle => F64(highest[angle]))
   }
 }
