@@ -3,7 +3,7 @@
 import ./cell { Cell }
 import ./form { Form }
 import ./lattice { Lattice }
-import ./pattern { Pattern, TwoTheta }
+import ./pattern { Pattern, Peak, TwoTheta }
 
 pub const copper = 1.5406
 
@@ -113,6 +113,12 @@ pub fn Crystal.positions(self, count: Size, error: F64) -> List<TwoTheta> {
 
 pub fn Crystal.pattern(self, count: Size, error: F64) -> Pattern {
   Pattern.new(copper, @positions(count, error))
+}
+
+// The `weak` peaks get a hundredth of the intensity of the `strong` ones.
+pub fn with_weak(strong: [TwoTheta], weak: [TwoTheta]) -> Pattern {
+  faint = weak.map(angle => Peak { two_theta: angle, intensity: 1.0 })
+  Pattern.of_peaks(copper, faint + strong.map(angle => Peak { two_theta: angle, intensity: 100.0 }))
 }
 
 // Returns the crystal that has this cell's lattice, edges and β.

@@ -8,6 +8,7 @@ const settings = Settings {
   low_lines: 7,
   cell_count: 5,
   criteria: Criteria { tolerance: 0.03, max_edge: 30.0 },
+  weak: 2.0,
 }
 
 const quartz = Crystal.new(:hexagonal_p, 4913, 4913, 5405)

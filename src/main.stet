@@ -7,6 +7,7 @@ import system
 import zone
 import ./monoclinic
 import ./nightly { Lab }
+import ./pattern { Percent }
 import ./preview
 import ./queue { Queue }
 import ./refine { Criteria }
@@ -65,6 +66,7 @@ data Options {
   no_tls: Bool,                 // send in plain text, for a relay without STARTTLS
   max_index: MaxIndex = 3,      // the largest Miller index in a trial
   low_lines: LowLines = 7,      // form trials from this many of the first lines
+  weak: Percent = 2.0,          // set aside peaks below this much of the highest intensity
   tolerance: Tolerance = 0.03,  // how far in 2θ an indexed line may be off
   max_edge: MaxEdge = 30.0,     // the longest cell edge
   cells: CellCount = 5,         // how many cells to list, and as many monoclinic ones
@@ -76,6 +78,7 @@ Options is cli.Cli {
   relay as "--relay HOST:PORT"
   from as "--from ADDRESS"
   print as "--print FILE"
+  weak as "--weak PERCENT"
   tolerance as "--tolerance DEGREES"
   max_edge as "--max-edge ANGSTROMS"
 }
@@ -86,6 +89,7 @@ spec fn is_as_given(used: search.Settings, options: Options) -> Bool {
     and used.cell_count == options.cells
     and used.criteria.tolerance == options.tolerance
     and used.criteria.max_edge == options.max_edge
+    and used.weak == options.weak
 }
 
 fn Options.search_settings(self) -> search.Settings {
@@ -94,6 +98,7 @@ fn Options.search_settings(self) -> search.Settings {
     low_lines: @low_lines,
     cell_count: @cells,
     criteria: Criteria { tolerance: @tolerance, max_edge: @max_edge },
+    weak: @weak,
   }
 }
 

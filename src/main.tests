@@ -132,7 +132,10 @@ test "wrong options and a missing queue end the run with 2" with scenarios {
     expect run_night()
       == CommandResult { exit_code: 2, stderr: "nightly-index: \"q\": no such file or folder\n" }
 
-    for option in ["--tolerance 0", "--max-edge nan", "--cells 0", "--time-limit 0s"] {
+    for option in [
+      "--tolerance 0", "--max-edge nan", "--cells 0", "--time-limit 0s", "--weak 101",
+      "--weak -0.1", "--weak nan",
+    ] {
       result = run_night(option)
       expect result.exit_code == 2 and result.stderr.contains(option.cut(' ').0)
     }

@@ -43,29 +43,35 @@ fn shortlist(quartet: Quartet, first_lines: Pattern, settings: Settings) -> List
   ranking.best(found, shortlist_size)
 }
 
-// The cell is one of the quartet's trials, refined against all of the pattern's lines.
+// The cell is one of the quartet's trials, refined against all of `strong`'s lines and no others.
 spec fn is_refined_trial(
   cell: Cell,
   quartet: Quartet,
-  pattern: Pattern,
+  strong: Pattern,
   settings: Settings,
 ) -> Bool {
   any trial: Cell {
     quartets.is_trial(trial, quartet, settings.max_index, settings.criteria.max_edge)
-      and identical(refine.refine(trial, pattern.lines, settings.criteria), some(cell))
+      and identical(refine.refine(trial, strong.lines, settings.criteria), some(cell))
   }
 }
 
-fn best_from_quartet(quartet: Quartet, pattern: Pattern, settings: Settings) -> List<Candidate> {
-  claim every candidate in result { is_refined_trial(candidate.cell, quartet, pattern, settings) }
+// `strong` is `pattern` without its weak lines. Those still count in a refined cell's merit.
+fn best_from_quartet(
+  quartet: Quartet,
+  strong: Pattern,
+  pattern: Pattern,
+  settings: Settings,
+) -> List<Candidate> {
+  claim every candidate in result { is_refined_trial(candidate.cell, quartet, strong, settings) }
   claim every candidate in result { ranking.has_its_merit(candidate, pattern) }
   claim every candidate in result { candidate.cell.lattice.system is :monoclinic }
 
-  screened = pattern.lines.first_items(settings.low_lines + extra_screening_lines)
+  screened = strong.lines.first_items(settings.low_lines + extra_screening_lines)
   first_lines = Pattern.new(pattern.wavelength, screened.map(line => line.two_theta))
   var found = List<Candidate>()
   for trial in shortlist(quartet, first_lines, settings) {
-    cell = refine.refine(trial.cell, pattern.lines, settings.criteria) else continue
+    cell = refine.refine(trial.cell, strong.lines, settings.criteria) else continue
     found.push(Candidate.new(cell, pattern, settings.criteria.tolerance))
   }
 
@@ -88,11 +94,11 @@ fn best_cells(pattern: Pattern, others: [Candidate], settings: Settings) -> List
   claim every candidate in result { ranking.has_its_merit(candidate, pattern) }
   claim every candidate in result { candidate.cell.lattice.system is :monoclinic }
 
-  // Each cell comes from four different low lines, and was refined against all the lines.
+  // Of the lines that aren't weak, each cell comes from four low ones, and was refined against all.
   claim every candidate in result {
     any quartet: Quartet {
-      quartets.is_from_low_lines(quartet, pattern, settings.low_lines)
-        and is_refined_trial(candidate.cell, quartet, pattern, settings)
+      quartets.is_from_low_lines(quartet, pattern.without_weak(settings.weak), settings.low_lines)
+        and is_refined_trial(candidate.cell, quartet, pattern.without_weak(settings.weak), settings)
     }
   }
 
@@ -110,8 +116,9 @@ fn best_cells(pattern: Pattern, others: [Candidate], settings: Settings) -> List
   }
 
   if pattern.lines.size < merit.lines_needed { return [] }
-  all = quartets.all(pattern, settings.low_lines)
-  found = cores.map(all, quartet => best_from_quartet(quartet, pattern, settings))
+  strong = pattern.without_weak(settings.weak)
+  all = quartets.all(strong, settings.low_lines)
+  found = cores.map(all, quartet => best_from_quartet(quartet, strong, pattern, settings))
   ahead = found
     .flat_map(some_cells => some_cells)
     .filter(candidate => { others.all(other => is_well_ahead(candidate, other)) })

@@ -1,4 +1,4 @@
-import ./crystals { Crystal, Edge, copper }
+import ./crystals { Crystal, Edge, copper, with_weak }
 import ./pattern { TwoTheta }
 import ./refine { Criteria }
 
@@ -9,6 +9,7 @@ fn settings(max_index: Size, low_lines: Size = 5, cell_count: Size = 2) -> Setti
     low_lines,
     cell_count,
     criteria: Criteria { tolerance: 0.03, max_edge: 12.0 },
+    weak: 2.0,
   }
 }
 
@@ -118,4 +119,30 @@ test "the list is the other cells, below monoclinic ones that the textbook puts 
     if gap.is_near(0.03, 1e-9) { continue }
     expect indexing.unexplained.has(line) == (gap > 0.03)
   }
+}
+
+test "weak peaks give no monoclinic trial and pull on no cell, but count toward twenty lines" {
+  var strong = primitive.positions(17, 0.0)
+  nearly_right: TwoTheta = strong.remove(16) + 0.02
+  noise: List<TwoTheta> = [5.1, 6.3, 7.7]
+  pattern = with_weak(strong, noise + [nearly_right])
+  indexing = index(pattern, [], settings(1, cell_count: 99))
+  found = indexing.cells.first_where(each => each.cell.is_same_as(primitive.cell()))
+    else panic("it's found")
+  expect found.cell.volume().is_near(primitive.cell().volume(), 1e-6)
+  expected = primitive.m20(pattern.lines.map(line => line.two_theta))
+  expect merit_of(found).is_near(expected, 1e-6 * expected)
+
+  crowded = index(pattern, [], Settings { ..settings(1, cell_count: 99), weak: 1.0 })
+  expect not crowded.cells.any(each => each.cell.is_same_as(primitive.cell()))
+}
+
+test "weak peaks don't crowd the others out of the screening of trials" {
+  noise: List<TwoTheta> = List.filled_by(12, i => 2.0 + F64(i) / 2.0)
+  strong = primitive.positions(22, 0.005)[1..]
+  wide = Settings { ..settings(2, 4, 999), criteria: Criteria { tolerance: 0.03, max_edge: 30.0 } }
+  alone = index(Pattern.new(copper, strong), [], wide).cells
+  cells = index(with_weak(strong, noise), [], wide).cells
+  expect cells.any(found => found.cell.is_same_as(primitive.cell()))
+  expect cells.all(found => alone.any(other => other.cell.is_same_as(found.cell)))
 }

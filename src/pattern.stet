@@ -11,6 +11,8 @@ pub type Intensity = F64 where 0.0 <= it <= F64.max_value()
 
 pub data Peak { two_theta: TwoTheta, intensity: Intensity }
 
+pub type Percent = F64 where 0.0 <= it <= 100.0, "must be 0 to 100"
+
 // `q` is 1/d², in 1/Å². `q_per_degree` is how fast it grows with 2θ at this line.
 pub data Line {
   wavelength: Wavelength,
@@ -96,6 +98,29 @@ pub fn Pattern.of_peaks(wavelength: Wavelength, peaks: [Peak]) -> Pattern {
 
 pub fn Pattern.new(wavelength: Wavelength, positions: [TwoTheta]) -> Pattern {
   Pattern.of_peaks(wavelength, positions.map(two_theta => Peak { two_theta, intensity: 0.0 }))
+}
+
+// Decimals are rounded as they're read, which mustn't put 0.7 below 2% of 35.
+const rounding_allowance = 4.0 * F64.epsilon()
+
+fn is_below(intensity: Intensity, percent: Percent, highest: Intensity) -> Bool {
+  highest > 0.0 and intensity / highest < percent / 100.0 * (1.0 - rounding_allowance)
+}
+
+fn Pattern.highest_intensity(self) -> Intensity {
+  var highest: Intensity = 0.0
+  for line in @lines {
+    if line.intensity > highest { highest = line.intensity }
+  }
+
+  highest
+}
+
+// A line is weak if its intensity is below `percent` of the highest.
+pub fn Pattern.without_weak(self, percent: Percent) -> Pattern {
+  highest = @highest_intensity()
+  lines = @lines.filter(line => not is_below(line.intensity, percent, highest))
+  Pattern { wavelength: @wavelength, lines }
 }
 
 test "silicon's first line has its known spacing" {

@@ -1,4 +1,4 @@
-// Refines a trial cell against all the observed lines.
+// Refines a trial cell against observed lines.
 import ./cell { Cell }
 import ./fit { Fit }
 import ./form { Miller }

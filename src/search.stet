@@ -2,12 +2,19 @@
 import cores
 import ./cell { Cell }
 import ./lattice { Lattice }
-import ./pattern { Line, Pattern }
+import ./pattern { Line, Pattern, Percent }
 import ./ranking { Candidate }
 import ./refine { Criteria }
 import ./trials { Triple }
 
-pub data Settings { max_index: Size, low_lines: Size, cell_count: Int, criteria: Criteria }
+// A line is set aside if its intensity is below `weak` percent of the highest.
+pub data Settings {
+  max_index: Size,
+  low_lines: Size,
+  cell_count: Int,
+  criteria: Criteria,
+  weak: Percent,
+}
 
 // `unexplained` has the lines that none of `cells` indexes.
 pub data Indexing { pattern: Pattern, cells: List<Candidate>, unexplained: List<Line> }
@@ -40,17 +47,23 @@ pub fn Indexing.new(pattern: Pattern, take cells: List<Candidate>, tolerance: F6
 // A triple can give millions of cells, so the losers are dropped after each batch of this many.
 pub const batch_size = 1000
 
-// The cell is one of the triple's trials, refined against all of the pattern's lines.
-spec fn is_refined_trial(cell: Cell, triple: Triple, pattern: Pattern, settings: Settings) -> Bool {
+// The cell is one of the triple's trials, refined against all of `strong`'s lines and no others.
+spec fn is_refined_trial(cell: Cell, triple: Triple, strong: Pattern, settings: Settings) -> Bool {
   any trial: Cell {
     trials.is_trial(trial, triple, settings.max_index, settings.criteria)
-      and identical(refine.refine(trial, pattern.lines, settings.criteria), some(cell))
+      and identical(refine.refine(trial, strong.lines, settings.criteria), some(cell))
   }
 }
 
-fn best_from_triple(triple: Triple, pattern: Pattern, settings: Settings) -> List<Candidate> {
+// `strong` is `pattern` without its weak lines. Those still count in a cell's merit.
+fn best_from_triple(
+  triple: Triple,
+  strong: Pattern,
+  pattern: Pattern,
+  settings: Settings,
+) -> List<Candidate> {
   claim before trials.each_trial(_, _, bound, _, _) { bound == settings.max_index }
-  claim every candidate in result { is_refined_trial(candidate.cell, triple, pattern, settings) }
+  claim every candidate in result { is_refined_trial(candidate.cell, triple, strong, settings) }
   claim every candidate in result { ranking.has_its_merit(candidate, pattern) }
   claim every candidate in result { candidate.cell.lattice.system is not :monoclinic }
 
@@ -62,10 +75,10 @@ fn best_from_triple(triple: Triple, pattern: Pattern, settings: Settings) -> Lis
       invariant every candidate in found { candidate.cell.lattice.system is not :monoclinic }
       invariant every candidate in found { ranking.has_its_merit(candidate, pattern) }
       invariant every candidate in found {
-        is_refined_trial(candidate.cell, triple, pattern, settings)
+        is_refined_trial(candidate.cell, triple, strong, settings)
       }
 
-      cell = refine.refine(trial, pattern.lines, criteria) else return
+      cell = refine.refine(trial, strong.lines, criteria) else return
       found.push(Candidate.new(cell, pattern, criteria.tolerance))
       if found.size - batch_size >= settings.cell_count {
         found = ranking.best(found, settings.cell_count)
@@ -80,11 +93,12 @@ pub fn index(pattern: Pattern, settings: Settings) -> Indexing {
   claim ranking.is_best_first(result.cells)
   claim every candidate in result.cells { ranking.has_its_merit(candidate, pattern) }
 
-  // Each cell comes from three different low lines, and was refined against all the lines.
+  // Of the lines that aren't weak, each cell comes from three low ones, and was refined against
+  // all.
   claim every candidate in result.cells {
     any triple: Triple {
-      trials.is_from_low_lines(triple, pattern, settings.low_lines)
-        and is_refined_trial(candidate.cell, triple, pattern, settings)
+      trials.is_from_low_lines(triple, pattern.without_weak(settings.weak), settings.low_lines)
+        and is_refined_trial(candidate.cell, triple, pattern.without_weak(settings.weak), settings)
     }
   }
 
@@ -92,8 +106,9 @@ pub fn index(pattern: Pattern, settings: Settings) -> Indexing {
   claim identical(result.pattern, pattern)
   claim accounts_for_lines(result, settings.criteria.tolerance)
 
-  triples = trials.triples(pattern, settings.low_lines)
-  found = cores.map(triples, triple => best_from_triple(triple, pattern, settings))
+  strong = pattern.without_weak(settings.weak)
+  triples = trials.triples(strong, settings.low_lines)
+  found = cores.map(triples, triple => best_from_triple(triple, strong, pattern, settings))
   cells = ranking.best(found.flat_map(some_cells => some_cells), settings.cell_count)
   Indexing.new(pattern, cells, settings.criteria.tolerance)
 }

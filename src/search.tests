@@ -1,4 +1,4 @@
-import ./crystals { Crystal, Edge, copper, triple_lattices }
+import ./crystals { Crystal, Edge, copper, with_weak, triple_lattices }
 import ./pattern { TwoTheta }
 
 // These keep the search small enough for a test.
@@ -8,6 +8,7 @@ fn settings(max_index: Size, low_lines: Size = 4, cell_count: Size = 3) -> Setti
     low_lines,
     cell_count,
     criteria: Criteria { tolerance: 0.03, max_edge: 12.0 },
+    weak: 2.0,
   }
 }
 
@@ -97,7 +98,7 @@ fn Mixture.pattern(self) -> Pattern {
 
 fn Mixture.settings(self) -> Settings {
   criteria = Criteria { tolerance: F64(@tolerance) / 1000.0, max_edge: 12.0 }
-  Settings { max_index: 1, low_lines: 4, cell_count: @cell_count, criteria }
+  Settings { max_index: 1, low_lines: 4, cell_count: @cell_count, criteria, weak: 2.0 }
 }
 
 test "a line is unexplained just when the textbook puts no listed cell's line near it" (
@@ -191,4 +192,48 @@ test "rounding error never puts a cell above an equally good one of higher symme
       expect higher > lower * (1.0 + 1e-10) or Int(above.cell.lattice) <= Int(below.cell.lattice)
     }
   }
+}
+
+test "weak peaks don't crowd the others out of the trials, and are still unexplained" {
+  crystal = Crystal.new(:cubic_p, 4000, 4000, 4000)
+  noise: [TwoTheta] = [11.3, 13.9, 16.1, 19.7]
+  pattern = with_weak(crystal.positions(12, 0.005), noise)
+  indexing = index(pattern, settings(1, cell_count: 1))
+  expect indexing.cells[0].cell.is_same_as(crystal.cell())
+  expect indexing.unexplained.map(line => line.two_theta) == noise
+
+  crowded = index(pattern, Settings { ..settings(1), weak: 1.0 })
+  expect not crowded.cells.any(found => found.cell.is_same_as(crystal.cell()))
+}
+
+test "a weak peak doesn't pull on a cell that indexes it" {
+  crystal = Crystal.new(:cubic_p, 8000, 8000, 8000)
+  var positions = crystal.positions(22, 0.0)
+  weak = positions.remove(each(0, 5, 21)) + 0.02
+  indexing = index(with_weak(positions, [weak]), settings(2, cell_count: 1))
+  expect indexing.cells[0].cell.edges()[0].is_near(8.0, 1e-9) and indexing.unexplained.is_empty()
+}
+
+test "two strong peaks give no cell, however many weak ones there are" {
+  positions = Crystal.new(:cubic_p, 8000, 8000, 8000).positions(22, 0.0)
+  pattern = with_weak(positions[..2], positions[2..])
+  expect index(pattern, settings(1)) == Indexing { pattern, cells: [], unexplained: pattern.lines }
+}
+
+test "M20 comes from the first twenty lines, weak or not" {
+  crystal = Crystal.new(:cubic_p, 8000, 8000, 8000)
+  strong = crystal.positions(each(18, 22), 0.005)
+  noise: List<TwoTheta> = [8.3, 26.0]
+  best = index(with_weak(strong, noise), settings(1)).cells[0]
+  expected = Crystal.of(best.cell).m20(strong + noise)
+  expect best.standing is :merit(value) and value.is_near(expected, 1e-6 * expected)
+}
+
+test "every cell is one that the strong peaks give alone" (mixture: Mixture, noise: Strays) {
+  strong = mixture.pattern().lines.map(line => line.two_theta)
+  pattern = with_weak(strong, noise.map(stray => TwoTheta(F64(stray) / 1000.0)))
+  alone = all_candidates(mixture.pattern(), mixture.settings())
+  cells = index(pattern, mixture.settings()).cells
+  expect cells.is_empty() == alone.is_empty()
+  expect cells.all(found => alone.any(other => other.cell == found.cell))
 }
