@@ -118,14 +118,29 @@ fn unexplained_lines(lines: [Line]) -> List<Text> {
   title + indented(unicode.format_table(rows, [:right, :right]))
 }
 
-fn outcome_lines(outcome: Outcome, tolerance: F64) -> List<Text> {
+fn weak_note(weak: [Line]) -> List<Text> {
+  claim are_details(result)
+
+  if weak.is_empty() { return [] }
+  ["Set aside as weak: 2θ = {one_line(weak.map(angle_text).join(", "))}"]
+}
+
+fn indexing_lines(indexing: Indexing, settings: Settings) -> List<Text> {
+  claim are_details(result)
+
+  weak_note(indexing.pattern.weak_lines(settings.weak))
+    + cell_lines(indexing, settings.criteria.tolerance)
+    + unexplained_lines(indexing.unexplained)
+}
+
+fn outcome_lines(outcome: Outcome, settings: Settings) -> List<Text> {
   claim are_details(result)
 
   match outcome {
-    :indexed(indexing) => cell_lines(indexing, tolerance) + unexplained_lines(indexing.unexplained)
+    :indexed(indexing) => indexing_lines(indexing, settings)
     :monoclinic_stopped(indexing) => {
       note: List<Text> = ["The monoclinic search was stopped."]
-      cell_lines(indexing, tolerance) + unexplained_lines(indexing.unexplained) + note
+      indexing_lines(indexing, settings) + note
     }
     :not_indexed(reason) => ["Not indexed: {one_line(reason)}."]
   }
@@ -148,7 +163,7 @@ fn add_pattern(edit draft: Draft, pattern: Pattern) {
 fn add_section(
   edit draft: Draft,
   sample: Sample,
-  tolerance: F64,
+  settings: Settings,
   analyze: fn(Sample, Pattern) -> Outcome,
 ) {
   claim outline(draft.text) == outline(old draft.text) + sample_outline(sample)
@@ -156,12 +171,12 @@ fn add_section(
   draft.add_line("Sample: {one_line(sample.name)}")
   pattern = sample.pattern() catch mistake {
     draft.add_line("No merit: M20 needs 20 lines, from a file with no mistakes.")
-    draft.add_details(outcome_lines(:not_indexed(mistake.message()), tolerance))
+    draft.add_details(outcome_lines(:not_indexed(mistake.message()), settings))
     return
   }
 
   add_pattern(edit draft, pattern)
-  draft.add_details(outcome_lines(analyze(sample, pattern), tolerance))
+  draft.add_details(outcome_lines(analyze(sample, pattern), settings))
 }
 
 fn footer(settings: Settings) -> List<Text> {
@@ -190,7 +205,7 @@ pub fn body(
   for at, sample in samples {
     invariant outline(draft.text) == expected_outline(samples[..at])
 
-    add_section(edit draft, sample, settings.criteria.tolerance, analyze)
+    add_section(edit draft, sample, settings, analyze)
     draft.add_line("")
     proof one_more_sample(samples, at)
   }

@@ -20,7 +20,7 @@ fn sample_named(name: Str, positions: [TwoTheta] = []) -> Sample {
 
 fn section_text(sample: Sample, analyze: fn(Sample, Pattern) -> Outcome) -> Text {
   var draft = Draft.new()
-  add_section(edit draft, sample, 0.03, analyze)
+  add_section(edit draft, sample, settings, analyze)
   draft.text + "\n"
 }
 
@@ -179,4 +179,26 @@ test "a stopped monoclinic search adds one line to the end of the section" {
   expect section_text(sample, (_, _) => :monoclinic_stopped(indexing)).trim_end()
     == section_text(sample, (_, _) => :indexed(indexing)).trim_end()
       + "\nThe monoclinic search was stopped."
+}
+
+const faint = "submitter: ann@lab.example\nwavelength: 1.5406\n30 1\n20 100\n10 0\n30 1.5"
+
+test "weak peaks are listed by angle, just before the cells or the note that there are none" {
+  sample = Sample.read("s", faint)
+  cells = each(List<Candidate>(), [Candidate { cell: quartz.cell(), standing: :no_merit(1.0) }])
+  indexing = Indexing.new(sample.pattern(), cells, 0.03)
+  outcome: Outcome = each(:indexed(indexing), :monoclinic_stopped(indexing))
+  lines = section_text(sample, (_, _) => outcome).lines()
+  expect lines[1..4] == [
+    "3 lines at λ = 1.5406 Å",
+    "No merit: M20 needs 20 lines, and this sample has 3.",
+    "Set aside as weak: 2θ = 10.000, 30.000",
+  ]
+
+  expect lines[4].starts_with(if cells.is_empty() { "No cell was found." } else { "  #  lattice" })
+}
+
+test "a sample that isn't indexed has no list of weak peaks" {
+  text = section_text(Sample.read("s", faint), (_, _) => :not_indexed("it was stopped"))
+  expect text.lines()[3..] == ["Not indexed: it was stopped.", ""]
 }

@@ -605,3 +605,53 @@ test "a monoclinic sample is mailed its cell, above the best of the other system
     },
   )
 }
+
+// Gives each of the file's peaks an intensity, going round `intensities`.
+fn with_intensities(file: Str, intensities: [Int]) -> Text {
+  var text = ""
+  for at, line in file.lines() {
+    text.add(if at < 2 { "{line}\n" } else { "{line}\t{intensities[at % intensities.size]}\n" })
+  }
+
+  text
+}
+
+test "--weak decides which peaks are set aside, in a night's run and in print" with scenarios {
+  (option, weak) = each(
+    ("", "5.000 6.000"),
+    ("--weak 0", ""),
+    ("--weak 1.9", "5.000"),
+    ("--weak 100", "5.000 6.000 7.000"),
+  )
+
+  file = with_intensities(sample_file("ann", 6), [1000]) + "7 20\n6 19\n5 0\n"
+  options = "--cells 1 --max-edge 12 {option}"
+  with_queue([("q/cube", file)], () => {
+    printed = run_command("--print q/cube --max-index 1 --low-lines 3 {options}")
+    expect run_night(options).exit_code == 0
+    report = mail_to("ann")[0].body
+    expect printed == CommandResult { stdout: report.replace("\r\n", "\n") }
+    expect angles_after(report, "Set aside as weak: 2θ = ").join(" ") == weak
+
+    // This is the cell that the six strong peaks give alone.
+    expect report.contains("  1  cubic P  7.9996") == weak.contains("7.000")
+  })
+}
+
+// None of these is below 2% of another.
+type Strong = Int where 20 <= it <= 1000
+type Strengths = List<Strong> where 1 <= it.size <= 5
+type LineCount = Int where 0 <= it <= 22
+
+test "if no peak is weak, the report is the same as without the intensities" (
+  line_count: LineCount,
+  intensities: Strengths,
+) with scenarios {
+  plain = sample_file("ann", line_count).trim_end() + "\n19.301\n19.301"
+  with_queue([("plain/s", plain), ("other/s", with_intensities(plain, intensities))], () => {
+    options = "--max-index 1 --low-lines 4 --max-edge 9"
+    expected = run_command("--print plain/s {options}")
+    expect expected.exit_code == 0 and not expected.stdout.contains("Not indexed")
+    expect run_command("--print other/s {options}") == expected
+  })
+}

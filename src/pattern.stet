@@ -123,6 +123,11 @@ pub fn Pattern.without_weak(self, percent: Percent) -> Pattern {
   Pattern { wavelength: @wavelength, lines }
 }
 
+pub fn Pattern.weak_lines(self, percent: Percent) -> List<Line> {
+  highest = @highest_intensity()
+  @lines.filter(line => is_below(line.intensity, percent, highest))
+}
+
 test "silicon's first line has its known spacing" {
   expect Line.new(1.5406, 28.442).d_spacing().is_near(3.1356, 0.0001)
 }

@@ -34,21 +34,22 @@ def print_report(name, peaks, *options):
     return subprocess.run(command, capture_output=True, text=True, check=True)
 
 
-def check(name, peaks, section, low_lines=7, max_index=2, max_edge=12):
+def check(name, peaks, section, low_lines=7, max_index=2, max_edge=12, more=""):
     options = f"--cells 1 --low-lines {low_lines} --max-index {max_index} --max-edge {max_edge}"
-    result = print_report(name, peaks, *options.split())
+    result = print_report(name, peaks, *options.split(), *more.split())
     footer = FOOTER.format(low_lines=low_lines, max_index=max_index, max_edge=max_edge)
     assert result.stdout == f"Sample: {name}{section}{footer}" and not result.stderr, result.stdout
 
 
-check("zirconia.txt", ZIRCONIA, """
+ZIRCONIA_SECTION = """
 20 lines at λ = 1.5406 Å
   #  lattice            a/Å     b/Å     c/Å  angles/°       V/Å³    M20  missed
   1  monoclinic P    5.1507  5.2114  5.3175  90 99.23 90  140.89  203.0       0
   2  orthorhombic C  6.8542  8.0865  5.0823  90 90 90     281.70    5.0      14
 Cell 2 misses 2θ = 24.050, 24.437, 34.138, 34.396, 35.875, 38.376, 38.547, 38.802, 39.946, 40.702, 41.128, 41.361, 43.777, 48.898
 Lines that no cell explains: none
-""")
+"""
+check("zirconia.txt", ZIRCONIA, ZIRCONIA_SECTION)
 
 check("diopside.txt", DIOPSIDE, """
 24 lines at λ = 1.5406 Å
@@ -114,3 +115,58 @@ check("corundum.txt", CORUNDUM, """
   1  hexagonal R  4.7590  4.7590  12.9905  90 90 120  254.79  345.8       0
 Lines that no cell explains: none
 """, low_lines=5, max_index=3, max_edge=14)
+
+# The lowest of these intensities is exactly 2% of the highest, so none is weak.
+check("zirconia.txt", [
+    "17.43\t60", "24.05  180", "24.437  120", "28.171\t1000 # strongest", "31.455  680",
+    "34.138  210", "34.396\t110", "35.281  130", "35.875  30", "38.376\t20", "38.547  45",
+    "38.802  25", "39.411\t20.5", "39.946  22", "40.702  120", "41.128\t50", "41.361  50",
+    "43.777  21", "44.797\t70", "48.898  35",
+], ZIRCONIA_SECTION)
+
+NOISY_SILICON = [
+    "12.3 4", "15.02 0", "21.87 19.9", "28.442 1000", "47.303 550", "56.122 300", "69.13 60",
+    "76.377 110", "88.031 120", "94.953 60", "106.709 30",
+]
+check("silicon.txt", NOISY_SILICON, """
+11 lines at λ = 1.5406 Å
+No merit: M20 needs 20 lines, and this sample has 11.
+Set aside as weak: 2θ = 12.300, 15.020, 21.870
+  #  lattice     a/Å     b/Å     c/Å  angles/°    V/Å³  M20  missed
+  1  cubic F  5.4309  5.4309  5.4309  90 90 90  160.19    -       3
+Cell 1 misses 2θ = 12.300, 15.020, 21.870
+Lines that no cell explains:
+    2θ/°     d/Å
+  12.300  7.1902
+  15.020  5.8937
+  21.870  4.0607
+""", low_lines=3, max_index=3, max_edge=8)
+
+check("silicon.txt", NOISY_SILICON, """
+11 lines at λ = 1.5406 Å
+No merit: M20 needs 20 lines, and this sample has 11.
+  #  lattice            a/Å     b/Å     c/Å  angles/°    V/Å³  M20  missed
+  1  orthorhombic P  4.0618  5.8941  7.1902  90 90 90  172.14    -       6
+Cell 1 misses 2θ = 28.442, 56.122, 69.130, 76.377, 88.031, 94.953
+Lines that no cell explains:
+    2θ/°     d/Å
+  28.442  3.1356
+  56.122  1.6375
+  69.130  1.3577
+  76.377  1.2459
+  88.031  1.1086
+  94.953  1.0452
+""", low_lines=3, max_index=3, max_edge=8, more="--weak 0")
+
+intensities = [70, 97, 42, 6, 100, 6, 42, 82, 6, 7, 9, 30, 45, 6, 6, 13, 7, 6, 6, 6, 6, 5]
+peaks = [f"{angle} {intensity}" for angle, intensity in zip(CORUNDUM, intensities)]
+check("corundum.txt", peaks + ["86.375 4.9", "87.7 1", "41.686 0.5"], """
+24 lines at λ = 1.5406 Å
+Set aside as weak: 2θ = 86.375, 87.700
+  #  lattice         a/Å     b/Å      c/Å  angles/°     V/Å³    M20  missed
+  1  hexagonal R  4.7590  4.7590  12.9905  90 90 120  254.79  345.8       1
+Cell 1 misses 2θ = 87.700
+Lines that no cell explains:
+    2θ/°     d/Å
+  87.700  1.1119
+""", low_lines=5, max_index=3, max_edge=13, more="--weak 5")

@@ -35,7 +35,9 @@ class Relay(socketserver.StreamRequestHandler):
                     continue
             if line.startswith(b"DATA"):
                 self.reply("354 go on")
-                data = b"".join(iter(self.rfile.readline, b".\r\n"))
+                # A dot that starts a line is sent doubled (RFC 5321, 4.5.2).
+                rows = iter(self.rfile.readline, b".\r\n")
+                data = b"".join(row.removeprefix(b".") for row in rows)
                 message = email.message_from_bytes(data, policy=email.policy.default)
                 assert recipients == [message["to"]]
                 mails.append((recipients[0], message.get_content().replace("\r\n", "\n")))
@@ -117,6 +119,14 @@ def a_whole_scan_or_a_refused_address_holds_nobody_up():
     assert [to for to, _ in mails[2:]] == ["gone@lab.example"]
 
 
+def a_long_list_of_weak_peaks_arrives_whole():
+    noise = [f"{5 + step / 1000:.3f}" for step in range(20_000)]
+    peaks = ["28.442 1000", "47.303 550", "56.122 300", *(f"{angle} 1" for angle in noise)]
+    new_queue("noisy", {"s": ("ann", peaks)})
+    run(0, "noisy", "--no-tls", "--cells", "1", "--max-edge", "6")
+    assert section(mails[0][1], "s").splitlines()[1] == "Set aside as weak: 2θ = " + ", ".join(noise)
+
+
 def a_file_too_large_for_memory_holds_nobody_up():
     new_queue("huge", {"frames": ("ann", []), "s": ("bo", [])})
     os.truncate("huge/frames", 1 << 40)  # This is sparse, and takes no room.
@@ -185,6 +195,7 @@ if __name__ == "__main__":
     # slow/examples.py runs this one with the default settings.
     minerals_get_their_known_cells_across_a_kill("--max-edge", "10")
     a_whole_scan_or_a_refused_address_holds_nobody_up()
+    a_long_list_of_weak_peaks_arrives_whole()
     a_file_too_large_for_memory_holds_nobody_up()
     a_short_sample_whose_search_is_stopped_is_told_that_it_has_no_merit()
     a_stopped_monoclinic_search_leaves_the_other_cells()
