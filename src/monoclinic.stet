@@ -86,19 +86,25 @@ fn is_well_ahead(candidate: Candidate, other: Candidate) -> Bool {
     and ours >= required_lead * theirs
 }
 
-// Returns the monoclinic cells that deserve a place above `others`.
-fn best_cells(pattern: Pattern, others: [Candidate], settings: Settings) -> List<Candidate> {
+// Returns the monoclinic cells that deserve a place above `others`. `strong` is `pattern` without
+// its weak lines.
+fn best_cells(
+  strong: Pattern,
+  pattern: Pattern,
+  others: [Candidate],
+  settings: Settings,
+) -> List<Candidate> {
   claim if pattern.lines.size < 20 { result.is_empty() }
   claim if settings.cell_count >= 0 { result.size <= settings.cell_count }
   claim ranking.is_best_first(result)
   claim every candidate in result { ranking.has_its_merit(candidate, pattern) }
   claim every candidate in result { candidate.cell.lattice.system is :monoclinic }
 
-  // Of the lines that aren't weak, each cell comes from four low ones, and was refined against all.
+  // Each cell comes from four different low lines of `strong`, and was refined against `strong`.
   claim every candidate in result {
     any quartet: Quartet {
-      quartets.is_from_low_lines(quartet, pattern.without_weak(settings.weak), settings.low_lines)
-        and is_refined_trial(candidate.cell, quartet, pattern.without_weak(settings.weak), settings)
+      quartets.is_from_low_lines(quartet, strong, settings.low_lines)
+        and is_refined_trial(candidate.cell, quartet, strong, settings)
     }
   }
 
@@ -116,7 +122,6 @@ fn best_cells(pattern: Pattern, others: [Candidate], settings: Settings) -> List
   }
 
   if pattern.lines.size < merit.lines_needed { return [] }
-  strong = pattern.without_weak(settings.weak)
   all = quartets.all(strong, settings.low_lines)
   found = cores.map(all, quartet => best_from_quartet(quartet, strong, pattern, settings))
   ahead = found
@@ -138,8 +143,9 @@ pub spec fn only_adds_to(cells: [Candidate], others: [Candidate]) -> Bool {
 pub fn index(pattern: Pattern, others: [Candidate], settings: Settings) -> Indexing {
   claim only_adds_to(result.cells, others)
   claim if succeeds {
-    any best_cells(searched, rivals, used) returned found {
+    any best_cells(strong, searched, rivals, used) returned found {
       identical(result.cells, found + others)
+        and identical(strong, pattern.without_weak(settings.weak))
         and identical(searched, pattern)
         and identical(rivals, others)
         and identical(used, settings)
@@ -150,6 +156,11 @@ pub fn index(pattern: Pattern, others: [Candidate], settings: Settings) -> Index
   claim identical(result.pattern, pattern)
   claim search.accounts_for_lines(result, settings.criteria.tolerance)
 
-  added = best_cells(pattern, others, settings)
+  // No trial has a weak line, even one that isn't listed.
+  claim before quartets.all(source, _) {
+    every line in source.lines { not pattern.is_weak(line, settings.weak) }
+  }
+
+  added = best_cells(pattern.without_weak(settings.weak), pattern, others, settings)
   Indexing.new(pattern, added + others, settings.criteria.tolerance)
 }

@@ -104,10 +104,16 @@ pub fn Pattern.new(wavelength: Wavelength, positions: [TwoTheta]) -> Pattern {
 const rounding_allowance = 4.0 * F64.epsilon()
 
 fn is_below(intensity: Intensity, percent: Percent, highest: Intensity) -> Bool {
+  // However the numbers round, the highest peak is never set aside, and at 0% no peak is.
+  claim if intensity >= highest or percent == 0.0 { not result }
+
   highest > 0.0 and intensity / highest < percent / 100.0 * (1.0 - rounding_allowance)
 }
 
 fn Pattern.highest_intensity(self) -> Intensity {
+  claim every line in @lines { line.intensity <= result }
+  claim result == 0.0 or any line in @lines { line.intensity == result }
+
   var highest: Intensity = 0.0
   for line in @lines {
     if line.intensity > highest { highest = line.intensity }
@@ -117,15 +123,35 @@ fn Pattern.highest_intensity(self) -> Intensity {
 }
 
 // A line is weak if its intensity is below `percent` of the highest.
+pub spec fn Pattern.is_weak(self, line: Line, percent: Percent) -> Bool {
+  is_below(line.intensity, percent, @highest_intensity())
+}
+
 pub fn Pattern.without_weak(self, percent: Percent) -> Pattern {
+  claim identical(result.lines, @lines.filter(line => not @is_weak(line, percent)))
+  claim every line in result.lines { not @is_weak(line, percent) }
+
   highest = @highest_intensity()
   lines = @lines.filter(line => not is_below(line.intensity, percent, highest))
   Pattern { wavelength: @wavelength, lines }
 }
 
 pub fn Pattern.weak_lines(self, percent: Percent) -> List<Line> {
+  claim identical(result, @lines.filter(line => @is_weak(line, percent)))
+
   highest = @highest_intensity()
   @lines.filter(line => is_below(line.intensity, percent, highest))
+}
+
+// A file without intensities has no weak line, and a pattern with none is searched whole.
+pub proof fn nothing_else_is_set_aside(pattern: Pattern, percent: Percent) {
+  claim if every line in pattern.lines { line.intensity == 0.0 } {
+    every line in pattern.lines { not pattern.is_weak(line, percent) }
+  }
+
+  claim if every line in pattern.lines { not pattern.is_weak(line, percent) } {
+    identical(pattern.without_weak(percent), pattern) and pattern.weak_lines(percent).is_empty()
+  }
 }
 
 test "silicon's first line has its known spacing" {

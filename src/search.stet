@@ -106,9 +106,23 @@ pub fn index(pattern: Pattern, settings: Settings) -> Indexing {
   claim identical(result.pattern, pattern)
   claim accounts_for_lines(result, settings.criteria.tolerance)
 
+  // No trial has a weak line, even one that isn't listed.
+  claim before trials.triples(source, _) {
+    every line in source.lines { not pattern.is_weak(line, settings.weak) }
+  }
+
   strong = pattern.without_weak(settings.weak)
   triples = trials.triples(strong, settings.low_lines)
   found = cores.map(triples, triple => best_from_triple(triple, strong, pattern, settings))
   cells = ranking.best(found.flat_map(some_cells => some_cells), settings.cell_count)
+  prove every candidate in cells { candidate.cell.lattice.system is not :monoclinic }
+  prove identical(strong, pattern.without_weak(settings.weak))
+  prove every candidate in cells {
+    any triple: Triple {
+      trials.is_from_low_lines(triple, strong, settings.low_lines)
+        and is_refined_trial(candidate.cell, triple, strong, settings)
+    }
+  }
+
   Indexing.new(pattern, cells, settings.criteria.tolerance)
 }
