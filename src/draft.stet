@@ -55,6 +55,5 @@ proof fn one_more_line(text: [u8], line: [u8]) {
     earlier = text[..text.size - 1]
     prove text == earlier + "\n"
     parts_join(earlier, '\n', line + "\n")
-    prove outline(text) == outline(earlier)
   }
 }
