@@ -1,6 +1,6 @@
 # Nightly Indexing Reports
 
-`nightly-index` indexes a queue of powder diffraction patterns. For each sample it forms trial cells from three or four low-angle lines, refines them against all the lines, and ranks them by de Wolff's M20. Each submitter gets one email with their best cells, and the lines that none of those explains.
+`nightly-index` indexes a queue of powder diffraction patterns. For each sample it forms trial cells from three or four low-angle lines, refines them against all the lines, and ranks them by de Wolff's M20. Weak peaks are left out of the trials and the refinement. Each submitter gets one email with their best cells, and the lines that none of those explains.
 
 It searches the eleven cubic, hexagonal (and rhombohedral), tetragonal and orthorhombic lattices from triples of lines, and the two monoclinic ones from sets of four. It can't find a triclinic cell.
 
@@ -14,6 +14,8 @@ Put a text file in the queue folder. Its name is the sample's name, so choose on
     56.122
 
 Each 2θ may be followed, after spaces or tabs, by its intensity, as in `28.442 1000`. If one peak has an intensity, they all need one.
+
+A peak is weak if its intensity is below `--weak` percent of the file's highest, 2 by default. The report lists those as set aside. They still count in M20, in a cell's misses and among the unexplained lines, so delete any that you know to be noise.
 
 M20 needs twenty lines, and a file can have up to 16 MiB. A name that starts with a dot is ignored, so copy a file in under such a name and rename it if a run may be starting.
 
@@ -62,11 +64,12 @@ Proved, about printing: with `--print`, the program doesn't use the network, and
 
 Proved, about the cells. A search that found none would meet these too, so finding them is only tested:
 - Every search uses the options that the manager gave.
-- Each listed cell comes from a trial on three different lines among the first `--low-lines`, or four if it's monoclinic, with no Miller index beyond ±`--max-index`. Solving for the trial's cell, and its setting, are only tested.
+- Each listed cell comes from a trial on three different lines among the first `--low-lines` that aren't weak, or four if it's monoclinic, with no Miller index beyond ±`--max-index`. Solving for the trial's cell, and its setting, are only tested.
+- Both searches choose their trials' lines from a list that has no weak one. The highest peak is never weak, nor is any at `--weak 0`, or if all intensities are zero. Where none is weak, no line is set aside. Reading the intensities, and comparing one with the percentage, are only tested.
 - The monoclinic search only adds cells above the others, which stay as they were, and in their order, even if it's stopped. Writing them in the email is only tested.
 - It adds at most `--cells`, each with at least 1.3 times the M20 of every other system's listed cell, and none to a sample of under twenty lines. That it adds the best of those is only tested.
-- The last fit of each listed cell is offered all of the sample's lines, and takes every one that's indexed at that point. The least squares are only tested.
-- A listed cell has a merit exactly when its sample has twenty lines or more. It's that cell's own, and no line after the twentieth affects the merit of a given cell. The formula is only tested.
+- The last fit of each listed cell is offered all of the sample's lines that aren't weak, and takes every one that's indexed at that point. No stage of its refinement is given a weak one. The least squares are only tested.
+- A listed cell has a merit exactly when its sample has twenty lines or more, weak or not. It's that cell's own, and no line after the twentieth affects the merit of a given cell. The formula is only tested.
 - The search returns its cells best first, and making a shortlist never drops the best.
 - A line is called unexplained only if it's one of the sample's and no listed cell indexes it, and every other line is indexed by one. Whether one cell indexes one line is only tested.
 
@@ -80,6 +83,7 @@ Tested:
 - Calculated lines, M20 and the unexplained lines, against the textbook formulas on generated crystals, and M20 against values worked by hand. The tolerance, for electrons, X-rays and neutrons.
 - Refinement and the search, on a pattern for each lattice, and on quartz, barite, silicon, corundum, zirconia and diopside. On small searches, no triple's trial is skipped and the first cell is the best of them all.
 - A monoclinic cell's setting, against a search for its lattice's shortest vectors. The time limit of each search.
+- Which peaks are weak, at exactly the percentage and at extreme intensities, and the report's list of them. That a report with none is the same as without the intensities.
 - That a printed report is the email's text, and printing while a run has the queue.
 - Reading generated files, odd names and addresses, and the email's rows, misses and unexplained lines.
 - Many nights in a row against a plain list, with reused names and a relay that's down. Damaged nights, misplaced samples and a file that's too large for memory.
