@@ -62,20 +62,21 @@ Proved, about the mail:
 
 Proved, about printing: with `--print`, the program doesn't use the network, and only reads files. What it prints is only tested.
 
-Proved, about the cells. A search that found none would meet these too, so finding them is only tested:
-- Every search uses the options that the manager gave.
+Proved, about the cells that a search returns. A search that found none would meet these too. So finding the best cells is only tested, and so is copying a search's results into the right sample's section of the email:
+- Every search is given the manager's options. That it keeps to `--tolerance`, `--max-edge` and `--time-limit`, and lists at most `--cells` that aren't monoclinic, is only tested.
 - Each listed cell comes from a trial on three different lines among the first `--low-lines` that aren't weak, or four if it's monoclinic, with no Miller index beyond ±`--max-index`. Solving for the trial's cell, and its setting, are only tested.
-- Both searches choose their trials' lines from a list that has no weak one. The highest peak is never weak, nor is any at `--weak 0`, or if all intensities are zero. Where none is weak, no line is set aside. Reading the intensities, and comparing one with the percentage, are only tested.
-- The monoclinic search only adds cells above the others, which stay as they were, and in their order, even if it's stopped. Writing them in the email is only tested.
-- It adds at most `--cells`, each with at least 1.3 times the M20 of every other system's listed cell, and none to a sample of under twenty lines. That it adds the best of those is only tested.
-- The last fit of each listed cell is offered all of the sample's lines that aren't weak, and takes every one that's indexed at that point. No stage of its refinement is given a weak one. The least squares are only tested.
+- No trial is formed from a weak peak, and only weak peaks are set aside. The highest peak is never weak. No peak is weak at `--weak 0`, or if all intensities are zero. Reading the intensities, and comparing one with the percentage, are only tested.
+- The monoclinic search only adds cells above the others, which stay as they were, and in their order, even if it's stopped.
+- It adds at most `--cells`, each with at least 1.3 times the M20 of every other system's listed cell, and none to a sample of under twenty lines.
+- No listed cell is refined against a weak peak. Its last fit uses every other line that it indexed going into that fit. The least squares are only tested.
 - A listed cell has a merit exactly when its sample has twenty lines or more, weak or not. It's that cell's own, and no line after the twentieth affects the merit of a given cell. The formula is only tested.
-- The search returns its cells best first, and making a shortlist never drops the best.
+- Cells with a merit are in order of M20, highest first. Those without one are in order of a score for luck, but nothing is proved about that score, and it can put a wrong cell first (see REVIEWS.md).
 - A line is called unexplained only if it's one of the sample's and no listed cell indexes it, and every other line is indexed by one. Whether one cell indexes one line is only tested.
 
-Proved, about the queue. These are about one run's calls, and a run that sent nothing would meet them. That every report goes, and what survives a crash, are only tested:
+Proved, about the queue. These are about one run's calls, and a run that sent nothing would meet them. That every report goes, that a recorded one isn't sent again, and what survives a crash, are only tested:
 - Samples are only recorded as sent once the relay has accepted their report, and then they are, unless the record can't be saved. The record keeps the names that it had.
-- A queued file is only deleted if tonight's folder has the same bytes under its name, and a night is only archived once its record shows nothing left to send. A sample is only moved to a name that was found to be free.
+- A queued file is only deleted if tonight's folder has the same bytes under its name. It's only moved into that folder under a name that was found to be free.
+- A night is only archived once no unsent sample is found in it. Finding those is only tested.
 - A night that can't be read or archived doesn't end the run.
 - A run doesn't count as complete if a report was tried and didn't go, a file was noted as left behind, or a night couldn't be read or archived. Noticing those files, and the exit code, are only tested.
 
