@@ -68,7 +68,7 @@ Proved, about the cells that a search returns. A search that found none would me
 - No trial is formed from a weak peak, and only weak peaks are set aside. The highest peak is never weak. No peak is weak at `--weak 0`, or if all intensities are zero. Reading the intensities, and comparing one with the percentage, are only tested.
 - The monoclinic search only adds cells above the others, which stay as they were, and in their order, even if it's stopped.
 - It adds at most `--cells`, each with at least 1.3 times the M20 of every other system's listed cell, and none to a sample of under twenty lines.
-- No listed cell is refined against a weak peak. Its last fit uses every other line that it indexed going into that fit. The least squares are only tested.
+- No listed cell is refined against a weak peak. Its last fit takes in all the indexed lines that aren't weak, at any angle. The least squares are only tested.
 - A listed cell has a merit exactly when its sample has twenty lines or more, weak or not. It's that cell's own, and no line after the twentieth affects the merit of a given cell. The formula is only tested.
 - Cells with a merit are in order of M20, highest first. Those without one are in order of a score for luck, but nothing is proved about that score, and it can put a wrong cell first (see REVIEWS.md).
 - A line is called unexplained only if it's one of the sample's and no listed cell indexes it, and every other line is indexed by one. Whether one cell indexes one line is only tested.
