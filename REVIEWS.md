@@ -50,3 +50,39 @@ Its cell, hexagonal P 4.913 × 5.406, comes first. With `10 0.5` added it's fift
 - Odd intensities and positions, the edges of `--weak`, CR LF, byte-order marks, comments that look like headers, and a file's text twice over.
 - 28 odd names, mailed and printed, 18 odd addresses, time zones, links, pipes, and a night of 3,000 samples from 300 people.
 - 200 samples from 40 people, through ten kills and a relay that refused, stalled or hung up. Everyone got their own samples, once in each report, and the two repeats had the same text and Message-ID. Also a second run, and a name that was queued again, during a run.
+
+## 2027-01-07, a second review, at be8d5fd
+The code is the same as above, so those two bugs are still open. This review looked elsewhere. Patterns are at 1.5406 Å and the default settings, unless it says otherwise.
+
+### Bug
+**A report with different results is mailed under an earlier report's Message-ID.**
+
+Queue examples/queue/quartz.txt, and run the night with `--time-limit 1s`. Kill the run when the relay has the whole mail and hasn't yet answered. Start it again without `--time-limit`.
+- Right answer: the second mail has a new Message-ID, since it isn't a repeat. An ID names one version of a message (RFC 5322, 3.6.4), and src/main.tests says that "a report that has changed since it was tried has a new Message-ID".
+- What it did: the first mail said `Not indexed`, and the second had the true cell, with an M20 of 704.9. They had the same Message-ID and subject. The run exited with 0 and archived the night.
+- It needs no crash. Move that night back to `pending/`, remove its `.sent` so that it's sent again (NOTES.md), and run with `--max-edge 5`. Other cells are mailed, under that same ID.
+
+A mail system that drops repeated IDs would keep only the first. I saw the IDs at a test relay, and didn't try such a system.
+
+### For the owner to decide
+In each of these the program keeps its written rules, but gives a wrong first cell a high M20, and doesn't list the true one.
+- **One impurity line loses the true cell, and isn't called unexplained.** Add calcite's strongest line, `29.405`, to examples/queue/quartz.txt. The first cell is hexagonal P 8.510 × 5.405, with an M20 of 109.7. It misses that line, but the third cell, of fourteen times the true volume, covers it, so the section ends `Lines that no cell explains: none`. Leaving weak peaks out of M20 wouldn't change this.
+- **Setting aside a crystal's own faint lines can lose its cell.** These lines are a garnet's, cubic I, a = 11.851, which comes first without intensities. Give 21.193 and 28.152 intensity 1, and the rest 100. The first cell is now hexagonal R 16.759 × 3.521, with an M20 of 261.8. With `--max-index 4` the true cell is first again, at 286.7, in 50 seconds in place of 5.
+
+      18.328 21.193 28.152 30.136 33.793 35.501 37.132 38.705 41.712 43.147 47.243 48.543
+      49.826 52.315 53.523 54.726 55.903 57.072 58.21 61.567 62.668 63.749 64.826 65.886
+
+- **A cell with one short edge is reported as a much larger one.** These lines are orthorhombic P 3.788 × 10.533 × 15.476. The first cell is orthorhombic C, of twelve times the volume, with an M20 of 45.2 and no misses. Three of three random cells of this shape got a larger one first too. `--low-lines 15` finds this one, in 64 seconds. README.md gives that advice only for monoclinic cells, and the report gives none.
+
+      5.711 8.394 10.151 11.423 14.187 16.821 17.171 17.77 19.143 20.382 22.97 23.463
+      24.13 24.169 24.485 24.963 25.348 25.635 26.003 26.171 27.534 27.883 28.609 28.82
+
+- **A file that's cut short inside a number gains a peak.** NOTES.md says that a half-copied file is reported with the peaks that it has so far. But cut quartz.txt's last line, `83.840`, to `8`, and that becomes its lowest line. The first cell then has c doubled, and an M20 of 200.6. The line at 8.000° is listed as unexplained.
+
+### Tried, with no bug found
+- STARTTLS against a local relay: a lab's own authority, self-signed, expired, untrusted and misnamed certificates, TLS 1.2, a stalled handshake, and a reply slipped in before it. Nothing went in plain text or to an untrusted relay.
+- Twenty odd SMTP replies, a relay without EHLO, replies sent a byte at a time, and replies 35 seconds late. A relay that stops reading a large mail gets only 30 seconds, and the mail is left for the next run.
+- 4,500 samples queued by rename during 106 runs, while another process made, removed and opened files in the queue. Each was mailed once, to its owner.
+- Names that differ only in bytes that aren't UTF-8, hard links, UTF-16, and a queue reached through a link. A file named `pending` or `reported` in a new queue stops the run with 2, and is named. With standard output on a full disk, everything is sent and archived, and the exit code is 101, which README.md doesn't list.
+- 56 calculated patterns of 3 to 45 lines, with known materials, screw and glide absences, large cells and nearly cubic ones among them. The true cell came first for 50. Three of the rest are the short-edged cells above, two came second to an orthorhombic setting of themselves, and one of eight lines also fits a cubic cell.
+- Extreme values of `--cells`, `--tolerance`, `--max-edge` and `--time-limit`, peaks next to 0° and 180°, and one core against four. Kα₂ lines can put a wrong cell first, and so can a zero error of 0.08°, which NOTES.md says isn't corrected.
