@@ -148,3 +148,21 @@ test "each position gets its highest intensity, unless a peak lacks one that ano
     expect intensities_in(text) == highest.keys().sorted().map(angle => F64(highest[angle]))
   }
 }
+
+// Returns what the submitter is told is wrong with the file, if anything.
+fn mistake_in(body: Str) -> Text? {
+  _ = Sample.read("s", "submitter: ann@lab.example\n{body}").pattern() catch Mistake(mistake) {
+    return mistake.message()
+  }
+
+  none
+}
+
+fn d_too_small(line_number: Int) -> Text {
+  "line {line_number} gives d below 0.2 Å, so check it and the wavelength"
+}
+
+test "a mistyped 170 among an electron pattern's peaks is a mistake" {
+  quartz = "0.338 0.430 0.585 0.630 0.643 0.676 0.726 0.791 0.798 0.860 0.867 0.894"
+  expect mistake_in("wavelength: 0.0251\n{quartz.replace(" ", "\n")}\n170\n") == d_too_small(15)
+}
