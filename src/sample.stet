@@ -115,6 +115,11 @@ fn has_more_than_position(line: Str) -> Bool {
 }
 
 pub fn Sample.pattern(self) -> Pattern {
+  // A search's memory grows with the cube of its highest line's 1/d.
+  claim if succeeds {
+    every line in result.lines { not (line.d_spacing() < 0.2) }
+  }
+
   lines = @text.lines()
   needs_intensities = lines.any(has_more_than_position)
   var wavelength: Wavelength? = none, peaks = List<Peak>()

@@ -166,3 +166,25 @@ test "a mistyped 170 among an electron pattern's peaks is a mistake" {
   quartz = "0.338 0.430 0.585 0.630 0.643 0.676 0.726 0.791 0.798 0.860 0.867 0.894"
   expect mistake_in("wavelength: 0.0251\n{quartz.replace(" ", "\n")}\n170\n") == d_too_small(15)
 }
+
+// In ten-thousandths of an ångström. Beyond 0.4 Å, no angle gives a d below 0.2 Å.
+type ShortWavelength = Int where 100 <= it <= 4500
+type SomePeaks = List<(Angle, u8)> where it.size <= 20
+
+test "the file's first peak that Bragg's law puts below 0.2 Å is named, whatever its intensity" (
+  wavelength: ShortWavelength,
+  peaks: SomePeaks,
+) {
+  rows = peaks.map(((angle, intensity)) => "{angle}e-3 {intensity}\n").join("")
+  last_sine = min(F64(wavelength) / 4000.0, 1.0)
+  last_angle = 2000.0 * last_sine.asin().to_degrees()
+  first = peaks.find_where(peak => F64(peak.0) > last_angle)
+  expect mistake_in("{rows}wavelength: {wavelength}e-4") == first.map(at => d_too_small(at + 2))
+}
+
+test "a d of exactly 0.2 Å is within the limit" {
+  expect mistake_in("wavelength: 0.2\n60") is none
+  expect mistake_in("wavelength: 0.2\n60\n60.000001") == d_too_small(4)
+  expect mistake_in("1.580 100\n34.1 100\n34.12 0.5\n34.11 100\n50 100\nwavelength: 0.1173")
+    == d_too_small(4)
+}
