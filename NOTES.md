@@ -14,6 +14,8 @@
 8. Printing a report mails nothing and changes no file.
 9. No trial is formed from a weak peak of mine, and no cell is refined against one.
 10. If none of my peaks is weak, my report's text is the same as without the intensities.
+11. At the default settings, no file of mine can use up the machine's memory.
+12. A sample of mine that's beyond a limit is still listed once in my report, with the reason.
 
 ## Other rules
 - A night is one run's worth of samples, named by the local date. A second run on a date that finds new samples makes `DATE.2`, with reports of its own.

@@ -4,11 +4,14 @@
 //     wavelength: 1.5406
 //     28.442 1000  # Each other line is a peak's 2θ in degrees, and perhaps its intensity.
 import smtp
-import ./pattern { Intensity, Pattern, Peak, TwoTheta, Wavelength }
+import ./pattern { Intensity, Line, Pattern, Peak, TwoTheta, Wavelength }
 
 // This is room for a million peaks, far more than can be searched. A detector's raw data, queued by
 // mistake, may not fit in memory, and would then end every run.
 pub const max_file_bytes = 16 << 20
+
+// In ångströms. No real peak is farther out.
+const min_d_spacing = 0.2
 
 // A file whose submitter is known, and who can therefore be told about any other mistake in it.
 pub data Sample { name: Text, submitter: smtp.Address, text: Text }
@@ -30,6 +33,7 @@ pub type Mistake =
   | second_wavelength(line_number: Int)
   | bad_position(line_number: Int)
   | bad_intensity(line_number: Int)
+  | d_too_small(line_number: Int)
 
 pub fn Mistake.message(self) -> Text {
   match self {
@@ -38,6 +42,9 @@ pub fn Mistake.message(self) -> Text {
     :second_wavelength(line_number) => "line {line_number} gives a second wavelength"
     :bad_position(line_number) => "line {line_number} isn't one 2θ between 0 and 180 degrees"
     :bad_intensity(line_number) => "line {line_number} needs one intensity, of zero or more"
+    :d_too_small(line_number) => {
+      "line {line_number} gives d below {min_d_spacing} Å, so check it and the wavelength"
+    }
   }
 }
 
@@ -114,6 +121,10 @@ fn has_more_than_position(line: Str) -> Bool {
   not rest.is_empty() and parse_position(position) is not none
 }
 
+fn has_too_small_d(peak: Peak, wavelength: Wavelength) -> Bool {
+  Line.new(wavelength, peak.two_theta, peak.intensity).d_spacing() < min_d_spacing
+}
+
 pub fn Sample.pattern(self) -> Pattern {
   // A search's memory grows with the cube of its highest line's 1/d.
   claim if succeeds {
@@ -122,7 +133,7 @@ pub fn Sample.pattern(self) -> Pattern {
 
   lines = @text.lines()
   needs_intensities = lines.any(has_more_than_position)
-  var wavelength: Wavelength? = none, peaks = List<Peak>()
+  var wavelength: Wavelength? = none, peaks = List<Peak>(), line_numbers = List<Int>()
   for index, line in lines {
     line_number = index + 1
     match parse_entry(line) {
@@ -141,9 +152,15 @@ pub fn Sample.pattern(self) -> Pattern {
         }
 
         peaks.push(Peak { two_theta, intensity })
+        line_numbers.push(line_number)
       }
     }
   }
 
-  Pattern.of_peaks(wavelength else fail Mistake.no_wavelength, peaks)
+  pattern = Pattern.of_peaks(wavelength else fail Mistake.no_wavelength, peaks)
+  if peaks.find_where(peak => has_too_small_d(peak, pattern.wavelength)) is some(at) {
+    fail Mistake.d_too_small(line_numbers[at])
+  }
+
+  pattern
 }
