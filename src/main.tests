@@ -655,3 +655,29 @@ test "if no peak is weak, the report is the same as without the intensities" (
     expect run_command("--print other/s {options}") == expected
   })
 }
+
+test "a sample that's beyond a limit is listed once, with the reason" with scenarios {
+  header = "submitter: ann@lab.example\nwavelength: 0.1173\n"
+  scan = List.filled_by(501, i => "{100 + i}e-1 {if i % 100 == 50 { 1000 } else { 5 }}\n").join("")
+  with_queue(
+    [("q/far", "{header}1.58\n170"), ("q/fine", header), ("q/scan", header + scan)],
+    () => {
+      expect run_night().exit_code == 0
+      expect mail_to("ann").map(samples_in) == [["far", "fine", "scan"]]
+      lines = mail_to("ann")[0].body.lines()
+      expect lines[..4] == [
+        "Sample: far",
+        "No merit: M20 needs 20 lines, from a file with no mistakes.",
+        "Not indexed: line 4 gives d below 0.2 Å, so check it and the wavelength.",
+        "",
+      ]
+
+      expect lines[10..14] == [
+        "Sample: scan",
+        "No merit: M20 needs 20 lines, from a file with no mistakes.",
+        "Not indexed: the file has more than 500 peaks, and may be a raw scan.",
+        "",
+      ]
+    },
+  )
+}
