@@ -131,6 +131,9 @@ pub fn Sample.pattern(self) -> Pattern {
     every line in result.lines { not (line.d_spacing() < 0.2) }
   }
 
+  // Its time, and the size of its report, grow with the number of lines.
+  claim if succeeds { result.lines.size <= 500 }
+
   lines = @text.lines()
   needs_intensities = lines.any(has_more_than_position)
   var wavelength: Wavelength? = none, peaks = List<Peak>(), line_numbers = List<Int>()

@@ -188,3 +188,35 @@ test "a d of exactly 0.2 Å is within the limit" {
   expect mistake_in("1.580 100\n34.1 100\n34.12 0.5\n34.11 100\n50 100\nwavelength: 0.1173")
     == d_too_small(4)
 }
+
+const too_many_peaks = "the file has more than 500 peaks, and may be a raw scan"
+
+// Returns `count` peaks, a tenth of a degree apart.
+fn scan(count: Size, intensity: u8) -> Text {
+  List.filled_by(count, i => "{i + 1}e-1 {intensity}\n").join("")
+}
+
+type PeakCount = Int where 0 <= it <= 1500
+
+test "a file may have 500 different positions, weak or not, however many are repeated" (
+  drawn: PeakCount,
+  repeats: PeakCount,
+  intensities: [u8; 2],
+) {
+  count = each(drawn, 500, 501)
+  peaks = scan(count, intensities[0]) + scan(min(repeats, count), intensities[1])
+  expected: Text? = if count > 500 { too_many_peaks } else { none }
+  expect mistake_in("wavelength: 1.5406\n{peaks}") == expected
+}
+
+test "any other mistake comes before too many peaks, and that before too small a d" {
+  expect mistake_in("wavelength: 0.1\n170 1\n{scan(499, 1)}") == d_too_small(3)
+  expect mistake_in("wavelength: 0.1\n170 1\n{scan(500, 1)}") == too_many_peaks
+
+  peaks = "170 1\n{scan(each(499, 500), 1)}"
+  expect positions_in(peaks) fails Mistake.no_wavelength
+  expect positions_in("{peaks}wavelength: 0.001") fails Mistake.bad_wavelength(_)
+  expect positions_in("wavelength: 0.1\n{peaks}wavelength: 1") fails Mistake.second_wavelength(_)
+  expect positions_in("wavelength: 0.1\n{peaks}oops") fails Mistake.bad_position(_)
+  expect positions_in("wavelength: 0.1\n{peaks}5") fails Mistake.bad_intensity(_)
+}
