@@ -17,7 +17,9 @@ Each 2θ may be followed, after spaces or tabs, by its intensity, as in `28.442 
 
 A peak is weak if its intensity is below `--weak` percent of the file's highest, 2 by default. The report lists those as set aside. They still count in M20, in a cell's misses and among the unexplained lines, so delete any that you know to be noise.
 
-M20 needs twenty lines. A peak whose d is below 0.2 Å, weak or not, is a mistake in the file, and the report names its line.
+M20 needs twenty lines. A sample isn't indexed if it's beyond either of these limits, which count weak peaks too, and its report says why:
+- It can have up to 500 different positions. More may be a raw scan.
+- No peak can have a d below 0.2 Å. The report names the file's first such line.
 
 A file can have up to 16 MiB. A name that starts with a dot is ignored, so copy a file in under such a name and rename it if a run may be starting.
 

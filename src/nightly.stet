@@ -19,8 +19,8 @@ import ./search
 // `time_limit` is the CPU time that each of a sample's two searches may take.
 pub data Lab { relay: Relay, sender: smtp.Address, settings: search.Settings, time_limit: Duration }
 
-// A sample that stopped the run, as a whole scan queued in place of its peaks would, would stop
-// every restart too. So each search runs apart, and under a limit.
+// A sample that stopped the run would stop every restart too. So each search runs apart, and under
+// a limit.
 pub fn analyze(
   name: Str,
   pattern: Pattern,

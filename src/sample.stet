@@ -10,6 +10,9 @@ import ./pattern { Intensity, Line, Pattern, Peak, TwoTheta, Wavelength }
 // mistake, may not fit in memory, and would then end every run.
 pub const max_file_bytes = 16 << 20
 
+// A file with more different positions is taken for a raw scan.
+const max_peaks = 500
+
 // In ångströms. No real peak is farther out.
 const min_d_spacing = 0.2
 
@@ -33,6 +36,7 @@ pub type Mistake =
   | second_wavelength(line_number: Int)
   | bad_position(line_number: Int)
   | bad_intensity(line_number: Int)
+  | too_many_peaks
   | d_too_small(line_number: Int)
 
 pub fn Mistake.message(self) -> Text {
@@ -42,6 +46,7 @@ pub fn Mistake.message(self) -> Text {
     :second_wavelength(line_number) => "line {line_number} gives a second wavelength"
     :bad_position(line_number) => "line {line_number} isn't one 2θ between 0 and 180 degrees"
     :bad_intensity(line_number) => "line {line_number} needs one intensity, of zero or more"
+    :too_many_peaks => "the file has more than {max_peaks} peaks, and may be a raw scan"
     :d_too_small(line_number) => {
       "line {line_number} gives d below {min_d_spacing} Å, so check it and the wavelength"
     }
@@ -161,6 +166,7 @@ pub fn Sample.pattern(self) -> Pattern {
   }
 
   pattern = Pattern.of_peaks(wavelength else fail Mistake.no_wavelength, peaks)
+  if pattern.lines.size > max_peaks { fail Mistake.too_many_peaks }
   if peaks.find_where(peak => has_too_small_d(peak, pattern.wavelength)) is some(at) {
     fail Mistake.d_too_small(line_numbers[at])
   }

@@ -1,5 +1,7 @@
 #!/usr/bin/env python3
 """Prints the reports of some known minerals with the built program, $PROGRAM."""
+import itertools
+import math
 import os
 import pathlib
 import subprocess
@@ -170,3 +172,13 @@ Lines that no cell explains:
     2θ/°     d/Å
   87.700  1.1119
 """, low_lines=5, max_index=3, max_edge=13, more="--weak 5")
+
+# A cube with a 20 Å edge, at the limit of 500 different peaks.
+sums = sorted({h * h + k * k + l * l for h, k, l in itertools.product(range(25), repeat=3)})[1:501]
+peaks = [f"{2 * math.degrees(math.asin(1.5406 * math.sqrt(n) / 40)):.2f}" for n in sums]
+check("long.txt", peaks + peaks[:1], """
+500 lines at λ = 1.5406 Å
+  #  lattice      a/Å      b/Å      c/Å  angles/°     V/Å³    M20  missed
+  1  cubic P  20.0000  20.0000  20.0000  90 90 90  8000.02  142.7       0
+Lines that no cell explains: none
+""", low_lines=3, max_index=1, max_edge=21)

@@ -103,8 +103,8 @@ def minerals_get_their_known_cells_across_a_kill(*options):
     assert section(ann, "silicon.txt").endswith("d/Å\n  38.184  2.3550")
 
 
-def a_whole_scan_or_a_refused_address_holds_nobody_up():
-    scan = [5 + step / 1000 for step in range(100_000)]
+def a_slow_search_or_a_refused_address_holds_nobody_up():
+    scan = [5 + step / 5 for step in range(500)]
     odd_name = os.fsdecode(b"caf\xe9\n")
     new_queue("odd", {"1": ("gone", []), "scan": ("ann", scan), odd_name: ("bo", [])})
     refused.add("gone@lab.example")
@@ -112,7 +112,7 @@ def a_whole_scan_or_a_refused_address_holds_nobody_up():
     assert "550 no such user" in errors and "the search of scan was stopped" in errors
     assert [to for to, _ in mails] == ["bo@lab.example", "ann@lab.example"]
     assert "monoclinic" not in errors + section(mails[1][1], "scan")
-    assert "100000 lines took more than 2s" in section(mails[1][1], "scan")
+    assert "500 lines took more than 2s" in section(mails[1][1], "scan")
 
     refused.clear()
     run(0, "odd", "--no-tls")
@@ -120,11 +120,21 @@ def a_whole_scan_or_a_refused_address_holds_nobody_up():
 
 
 def a_long_list_of_weak_peaks_arrives_whole():
-    noise = [f"{5 + step / 1000:.3f}" for step in range(20_000)]
+    noise = [f"{5 + step / 1000:.3f}" for step in range(497)]
     peaks = ["28.442 1000", "47.303 550", "56.122 300", *(f"{angle} 1" for angle in noise)]
     new_queue("noisy", {"s": ("ann", peaks)})
     run(0, "noisy", "--no-tls", "--cells", "1", "--max-edge", "6")
     assert section(mails[0][1], "s").splitlines()[1] == "Set aside as weak: 2θ = " + ", ".join(noise)
+
+
+def a_million_weak_points_get_a_short_report():
+    scan = [f"{5 + step / 10_000:.4f} 1" for step in range(1_000_000)]
+    new_queue("raw", {"scan": ("ann", ["28.442 1000", "47.303 550", "56.122 300", *scan])})
+    run(0, "raw", "--no-tls")
+    assert section(mails[0][1], "scan").splitlines() == [
+        "No merit: M20 needs 20 lines, from a file with no mistakes.",
+        "Not indexed: the file has more than 500 peaks, and may be a raw scan.",
+    ]
 
 
 def a_file_too_large_for_memory_holds_nobody_up():
@@ -194,8 +204,9 @@ def a_sample_is_printed_while_a_run_has_its_queue():
 if __name__ == "__main__":
     # slow/examples.py runs this one with the default settings.
     minerals_get_their_known_cells_across_a_kill("--max-edge", "10")
-    a_whole_scan_or_a_refused_address_holds_nobody_up()
+    a_slow_search_or_a_refused_address_holds_nobody_up()
     a_long_list_of_weak_peaks_arrives_whole()
+    a_million_weak_points_get_a_short_report()
     a_file_too_large_for_memory_holds_nobody_up()
     a_short_sample_whose_search_is_stopped_is_told_that_it_has_no_merit()
     a_stopped_monoclinic_search_leaves_the_other_cells()
