@@ -1,5 +1,6 @@
 import ./crystals { Crystal, Edge, copper }
 import ./lattice { Lattice }
+import ./pattern { TwoTheta }
 
 fn candidate(edge: Edge, standing: Standing, lattice: Lattice = :cubic_p) -> Candidate {
   Candidate { cell: Crystal.new(lattice, edge, edge, edge).cell(), standing }
@@ -28,4 +29,28 @@ test "without a merit, silicon beats a cell that also covers its impurity" {
   unrelated = Candidate.new(Crystal.new(:cubic_f, 4000, 4000, 4000).cell(), pattern, 0.03)
   expect pattern.lines.all(line => refine.indexes(larger.cell, line, 0.03))
   expect best([unrelated, larger, right], 3) == [right, larger, unrelated]
+}
+
+type LineCount = Int where 6 <= it <= 17
+
+// How many times a far peak's 1/d is that of the crystal's last line, in hundredths.
+type Farness = Int where 151 <= it <= 600
+type FarPeaks = List<Farness> where 1 <= it.size <= 2
+
+// A synchrotron's wavelength leaves room for peaks far beyond a crystal's first lines.
+fn synchrotron_pattern(q_values: [F64]) -> Pattern {
+  Pattern.new(0.2, q_values.map(q => TwoTheta(2.0 * (0.1 * q.sqrt()).asin().to_degrees())))
+}
+
+test "peaks far beyond a crystal's lines take nothing from its cell's standing" (
+  lattice: Lattice,
+  edges: [Edge; 3],
+  line_count: LineCount,
+  far_peaks: FarPeaks,
+) {
+  crystal = Crystal.new(lattice, edges[0], edges[1], edges[2])
+  own = crystal.q_values(1.6).first_items(line_count)
+  far = far_peaks.map(farness => own[own.size - 1] * (F64(farness) / 100.0).powi(2))
+  expect Candidate.new(crystal.cell(), synchrotron_pattern(own + far), 0.03)
+    == Candidate.new(crystal.cell(), synchrotron_pattern(own), 0.03)
 }
