@@ -33,7 +33,7 @@
 - A night that can't be read, as when its `.sent` record is damaged, waits until it's mended, and the other nights go on. Removing the record sends the whole night again. A record that can't be saved ends the run, with exit code 2.
 - Only a file's first mistake is explained, except that more than 500 peaks comes after the others, and a d below 0.2 Å last. A line whose first word isn't a 2θ is no peak, so what follows that word doesn't make the other peaks need intensities.
 - A peak at exactly `--weak` percent of the highest isn't weak, nor is one that's short of that only by rounding error, a part in 10¹⁵. If every intensity is zero, none is weak.
-- Weak peaks still count as lines: in the section's count, in the twenty that a merit and a monoclinic search need, and in ranking the cells, with or without a merit.
+- Weak peaks still count as lines: in the section's count, in the twenty that a merit and a monoclinic search need, and in ranking the cells, with or without a merit, just as if they weren't weak.
 - Weak peaks are listed only in a section that has cells or `No cell was found.`, and so not for a sample that isn't indexed.
 - A wavelength is 0.01 to 100 Å.
 - A trial is dropped if its three lines disagree, or if it has an edge above `--max-edge` before or after refinement.

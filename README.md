@@ -48,6 +48,15 @@ To try one sample with other settings:
 
 This writes the text of the sample's email to standard output, even while a run has its queue, and needs no `--relay` or `--from`. It exits with 0, also when the text explains a mistake in the file. If the file can't be read, or would be mailed to nobody, it says why on standard error and exits with 1.
 
+## How a sample of under twenty lines is ranked
+It has no M20, so its cells are ranked by how unlikely their matches are to be luck. If a cell has N calculated lines up to the sample's highest 2θ, it matches one line by luck with a chance of p = 1 − exp(−2 N × `--tolerance` / 2θ). Its score is −ln p for each line that it indexes, less the same for each of its free parameters.
+
+Far peaks, weak or not, are left out of that score. They're the ones above the first gap in the highest quarter of the lines, where a gap is a fall in d by a factor of more than 1.5 from one line to the next. They still count in a cell's misses, and in its refinement unless they're weak. A cell that indexes fewer than three lines below the gap is scored on those above it too.
+
+The limit is that a stray peak isn't recognized if its gap is smaller, or if more than a quarter of the lines are above the gap. It then counts like any other line, and can put a wrong cell first. And a crystal's own line above such a gap does nothing for its cell.
+
+One far peak costs seconds. But the search can take minutes if it isn't recognized, or if it's the sample's twentieth line, since M20 counts every calculated line up to there.
+
 ## How well monoclinic cells are found
 Not every monoclinic trial is tried. Of a trial's four lines, the lower two get indices with |h| + |k| + |l| up to 3 and the upper two up to 4, or up to `--max-index` if that's larger. For each four lines, only the hundred trials that best index the first lines are refined.
 

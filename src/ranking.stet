@@ -1,7 +1,7 @@
 // Puts a sample's refined cells in order.
 import ./cell { Cell }
 import ./merit
-import ./pattern { Pattern }
+import ./pattern { Line, Pattern }
 import ./refine
 
 pub type Merit = F64 where it >= 0.0
@@ -12,15 +12,37 @@ pub type Standing = merit(Merit) | no_merit(Evidence)
 
 pub data Candidate { cell: Cell, standing: Standing }
 
+// There's a gap after a line whose d is over this many times the next one's. A smaller ratio would
+// often cut off a crystal's own lines.
+const gap_ratio = 1.5
+
+// Returns the lines that the cell is judged by. Any cell's lines are crowded at a peak that's far
+// above the rest, so counting up to there is slow, and makes its matches lower down look like luck.
+fn without_far_peaks(cell: Cell, lines: [Line], tolerance: F64) -> [Line] {
+  // Only the highest lines are left out, and at most a quarter of them all.
+  claim result.size <= lines.size and identical(result, lines[..result.size])
+  claim 4 * result.size >= 3 * lines.size
+
+  for at in lines.size - lines.size / 4..lines.size {
+    if lines[at - 1].d_spacing() <= gap_ratio * lines[at].d_spacing() { continue }
+
+    // It takes three lines to give a cell. If those below the gap are noise, its own are above.
+    if lines[..at].count(line => refine.indexes(cell, line, tolerance)) >= 3 { return lines[..at] }
+  }
+
+  lines
+}
+
 // Returns −ln of the chance that the cell would index so many lines by luck. Counting the indexed
 // lines won't do, because a large wrong cell that covers an impurity would beat the right one.
 fn evidence(cell: Cell, pattern: Pattern, tolerance: F64) -> Evidence {
-  last = pattern.lines.last() else panic("a cell comes from three lines")
+  lines = without_far_peaks(cell, pattern.lines, tolerance)
+  last = lines.last() else panic("a cell comes from three lines")
   predicted = cell.count_lines_up_to(last.window(tolerance).high)
   lucky_match = 1.0 - (-2.0 * tolerance * F64(predicted) / last.two_theta).exp()
 
   // Each free parameter can be made to fit one line.
-  indexed = pattern.lines.count(line => refine.indexes(cell, line, tolerance))
+  indexed = lines.count(line => refine.indexes(cell, line, tolerance))
   F64(cell.lattice.system.basis().size - indexed) * lucky_match.ln()
 }
 

@@ -54,3 +54,27 @@ test "peaks far beyond a crystal's lines take nothing from its cell's standing" 
   expect Candidate.new(crystal.cell(), synchrotron_pattern(own + far), 0.03)
     == Candidate.new(crystal.cell(), synchrotron_pattern(own), 0.03)
 }
+
+// Returns how many lines a cube with a 10 Å edge is judged by, of those with these h² + k² + l².
+fn judged_count(sums: [F64]) -> Int {
+  cube = Crystal.new(:cubic_p, 10_000, 10_000, 10_000).cell()
+  without_far_peaks(cube, synchrotron_pattern(sums.map(sum => sum / 100.0)).lines, 0.03).size
+}
+
+test "a peak is only far if d falls by more than 1.5 times, in the highest quarter of the lines" {
+  expect judged_count([1.0, 2.0, 4.0, 9.01]) == 3
+  expect judged_count([1.0, 2.0, 4.0, 8.99]) == 4
+  expect judged_count([1.0, 2.0, 3.0, 4.0, 5.0, 6.0, 20.0, 21.0]) == 6
+  expect judged_count([1.0, 2.0, 3.0, 4.0, 5.0, 20.0, 21.0]) == 7
+  expect judged_count([1.0, 2.0, 3.0, 20.0, 21.0, 22.0, 24.0, 99.0]) == 7
+  expect judged_count([1.0, 2.0, 99.0]) == 3 and judged_count([]) == 0
+}
+
+test "a crystal's lines aren't taken for far peaks because of noise below them" {
+  silicon = Crystal.new(:cubic_f, 5431, 5431, 5431)
+  noise: List<TwoTheta> = List.filled_by(9, i => 5.0 + F64(i))
+  pattern = Pattern.new(copper, noise + silicon.positions(3, 0.005))
+  right = Candidate.new(silicon.cell(), pattern, 0.03)
+  doubled = Candidate.new(Crystal.new(:cubic_f, 10_862, 10_862, 10_862).cell(), pattern, 0.03)
+  expect best([doubled, right], 1) == [right]
+}
