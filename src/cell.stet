@@ -92,8 +92,14 @@ fn Cell.nearest_in_rows(self, q: F64) -> Reflection {
       row_start = @form.q(Miller { h, k, l: 0 })
       if row_start >= q + distance { break }
 
-      // A row that has any lines has one in every three values of l, apart from 000.
+      // At a far peak, few rows come closer on either side of q.
       below = (max(q - row_start, 0.0) / @form.ll).sqrt().to_int() else panic("l is finite")
+      if [below, below + 1].all(l => (row_start + @form.ll * F64(l * l) - q).abs() >= distance) {
+        k += 1
+        continue
+      }
+
+      // A row that has any lines has one in every three values of l, apart from 000.
       for l in max(below - 2, 0)..=below + 3 {
         index = Miller { h, k, l }
         calculated = row_start + @form.ll * F64(l * l)
