@@ -681,3 +681,16 @@ test "a sample that's beyond a limit is listed once, with the reason" with scena
     },
   )
 }
+
+test "a restart with other options sends its other results under a new Message-ID" with scenarios {
+  with_queue([("q/cube", sample_file("ann", 6))], () => {
+    _ = mail_relay_address("smtp")
+    set_peer("smtp", :drop)
+    expect run_night("--max-edge 5").exit_code == 1
+    set_peer("smtp", :ok)
+    expect run_night().exit_code == 0
+
+    [first, second] = mail_to("ann") else panic("the relay got both")
+    expect first.body != second.body and first.header("message-id") != second.header("message-id")
+  })
+}
