@@ -694,3 +694,60 @@ test "a restart with other options sends its other results under a new Message-I
     expect first.body != second.body and first.header("message-id") != second.header("message-id")
   })
 }
+
+// Only some of these change a report's text.
+table Tweak  | option: Str {
+  plain      | ""
+  more_time  | "--time-limit 2h"
+  one_cell   | "--cells 1"
+  short_edge | "--max-edge 5"
+  loose      | "--tolerance 0.05"
+  none_weak  | "--weak 0"
+}
+
+table Ending | text: Str {
+  as_queued  | ""
+  comment    | "# checked"
+  weak_peak  | "40 1"
+  mistake    | "oops"
+}
+
+type Tries = List<(Tweak, Ending)> where 2 <= it.size <= 5
+
+test "however a night is tried again, two mails share a Message-ID just if one repeats the other" (
+  tries: Tries,
+) with scenarios {
+  with_queue([("q/.keep", "")], () => {
+    _ = mail_relay_address("smtp")
+    set_peer("smtp", :drop)
+    for (tweak, ending) in tries {
+      file = with_intensities(sample_file("ann", 4), [100]) + ending.text
+      write_file("q/pending/2027-03-01/cube", file)
+      expect run_night(tweak.option).exit_code == 1
+      move_clock(24h)
+    }
+
+    mails = mail_to("ann")
+    expect mails.size == tries.size
+    for one in mails {
+      for other in mails {
+        expect (one.header("message-id") == other.header("message-id")) == (one.body == other.body)
+      }
+    }
+  })
+}
+
+test "the same text has another Message-ID on another night, or for another person" with scenarios {
+  with_queue([("q/s", "submitter: ann@lab.example")], () => {
+    _ = mail_relay_address("smtp")
+    set_peer("smtp", :drop)
+    expect run_night().exit_code == 1
+    for path in ["q/pending/2027-03-01/s", "q/s"] { write_file(path, "submitter: bo@lab.example") }
+    set_peer("smtp", :ok)
+    expect run_night().exit_code == 0
+
+    mails = mail_to("ann") + mail_to("bo")
+    expect mails.all(mail => mail.body == mails[0].body)
+    expect Set.of(mails.map(mail => mail.header("message-id"))).size == 3
+  })
+}
