@@ -16,11 +16,13 @@
 10. If none of my peaks is weak, my report's text is the same as without the intensities.
 11. At the default settings, no file of mine can use up the machine's memory.
 12. A sample of mine that's beyond a limit is still listed once in my report, with the reason.
+13. Two reports to me with different text don't share a Message-ID, and a repeat keeps its own.
 
 ## Other rules
 - A night is one run's worth of samples, named by the local date. A second run on a date that finds new samples makes `DATE.2`, with reports of its own.
 - A sample that's queued between a crash and the restart comes in a second email, even if the first hadn't gone yet.
 - A repeated email beats a lost one. If nobody can know whether a report went, the next run sends it again.
+- A report is a repeat if it has the same night, recipient and text, even if a file or an option has changed.
 - A report that couldn't be sent goes out in a later run, as its own email, and isn't merged with that night's. Each try searches its samples again, even if the relay refused the address for good.
 - The submitter line is trusted: whoever queues a file can name any address.
 - Two addresses are one submitter if they differ only in the case of the domain. `Ann@` and `ann@` are two people. Addresses are ASCII.

@@ -39,7 +39,7 @@ The run moves the samples to `pending/DATE/` in the queue, and from there to `re
 | 1 | Something is left, and standard error says what and why. Each run tries it again, until you mend or remove the file. It holds up no other night. |
 | 2 | The options are wrong, another run has the queue, the queue folder can't be read or written, or a report can't be recorded as sent. |
 
-If a run dies, start it again. It sends what's left. A report that was on its way at that moment may arrive twice, with the same Message-ID.
+If a run dies, start it again. It sends what's left. A report that was on its way at that moment may arrive twice. It keeps its Message-ID if its text is the same, and gets another if not.
 
 ## Printing one report
 To try one sample with other settings:

@@ -65,8 +65,9 @@ pub fn analyze(
 }
 
 // A report that's sent again has the same id, so that a mail program can tell that it's a repeat.
-fn message_id(night: Str, report: Report) -> Text {
-  contents = json.encode((night, report.samples.map(sample => (sample.name, sample.text))))
+// The same files can give other results, so the id comes from the text.
+fn message_id(night: Str, recipient: smtp.Address, text: Str) -> Text {
+  contents = json.encode((night, recipient.as_str(), text))
   "indexing-{xxh.xxh64(contents).hex(16)}"
 }
 
@@ -101,7 +102,7 @@ pub fn deliver(lab: Lab, night: Str, report: Report) {
     analyze(sample.name, pattern, lab.settings, lab.time_limit)
   })
 
-  lab.relay.send(mail, message_id(night, report))
+  lab.relay.send(mail, message_id(night, report.submitter, mail.text))
 }
 
 fn warn(message: Str) {
