@@ -202,3 +202,16 @@ test "a sample that isn't indexed has no list of weak peaks" {
   text = section_text(Sample.read("s", faint), (_, _) => :not_indexed("it was stopped"))
   expect text.lines()[3..] == ["Not indexed: it was stopped.", ""]
 }
+
+const ranking_note = "Weak peaks in the first 20 lines still affect the ranking. Delete any noise."
+
+fn section_with_weak(strong: [TwoTheta], weak: [TwoTheta]) -> Text {
+  peaks = strong.map(angle => "{angle} 100\n") + weak.map(angle => "{angle} 0.5\n")
+  sample = Sample.read("s", "submitter: ann@lab.example\nwavelength: {copper}\n{peaks.join("")}")
+  section_text(sample, (_, pattern) => :indexed(Indexing.new(pattern, [], 0.03)))
+}
+
+test "quartz with a weak peak at 23° is told that it still affects the ranking" {
+  expect section_with_weak(quartz.positions(24, 0.0), [23.0]).lines()[2..4]
+    == ["Set aside as weak: 2θ = 23.000", ranking_note]
+}
