@@ -215,3 +215,23 @@ test "quartz with a weak peak at 23° is told that it still affects the ranking"
   expect section_with_weak(quartz.positions(24, 0.0), [23.0]).lines()[2..4]
     == ["Set aside as weak: 2θ = 23.000", ranking_note]
 }
+
+type Places = List<Count> where it.size <= 4
+
+test "the note on ranking follows the weak peaks just if one is among the lowest twenty lines" (
+  line_count: Count,
+  drawn: Places,
+) {
+  // The nth line is at n degrees, and the last is never weak.
+  places = each(drawn, [20], [21]).filter(place => place < line_count)
+  weak = places.map(place => TwoTheta(F64(place)))
+  all = List.filled_by(line_count, i => TwoTheta(F64(i + 1)))
+  text = section_with_weak(all.filter(angle => not weak.has(angle)), weak)
+
+  lines = text.lines()
+  if places.any(place => place <= 20) {
+    expect lines.find(ranking_note) is some(at) and lines[at - 1].starts_with("Set aside as weak")
+  } else {
+    expect not lines.has(ranking_note)
+  }
+}
