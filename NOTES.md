@@ -1,7 +1,7 @@
 # Notes
 
 ## Open questions
-- **Should weak peaks count in M20?** They do. The ticket says that a sample is indexed without them, but it doesn't name M20, which SPEC.md takes from exactly the first twenty observed lines (rule 5). So weak noise among those lowers the true cell's merit, and can put a wrong cell above it, whatever `--weak` is. With faint peaks added at 12.3°, 15.02° and 21.87°, corundum (test/minerals.py) gets the right edges, but as hexagonal P with an M20 of 10.7, in place of R with 345.8.
+- **Should a weak far peak bring the note that weak peaks still affect the ranking?** It does, like any weak peak among the first twenty lines. But a short sample's ranking leaves far peaks out (README.md), so if that's the only weak peak, the note overstates its effect.
 
 ## Rules that must always hold
 1. My results are mailed to me and to nobody else.

@@ -15,7 +15,7 @@ Put a text file in the queue folder. Its name is the sample's name, so choose on
 
 Each 2θ may be followed, after spaces or tabs, by its intensity, as in `28.442 1000`. If one peak has an intensity, they all need one.
 
-A peak is weak if its intensity is below `--weak` percent of the file's highest, 2 by default. The report lists those as set aside. They still count in M20, in a cell's misses and among the unexplained lines, so delete any that you know to be noise.
+A peak is weak if its intensity is below `--weak` percent of the file's highest, 2 by default. The report lists those as set aside. They still count in the ranking, in a cell's misses and among the unexplained lines, so delete any that you know to be noise. The report says so if one is among the first twenty lines.
 
 M20 needs twenty lines. A sample isn't indexed if it's beyond either of these limits, which count weak peaks too, and its report says why:
 - It can have up to 500 different positions. More may be a raw scan.

@@ -4,7 +4,7 @@ import smtp
 import unicode
 import ./draft { Draft, are_details, is_landmark, outline }
 import ./merit
-import ./pattern { Line, Pattern }
+import ./pattern { Line, Pattern, Percent }
 import ./ranking { Candidate }
 import ./refine
 import ./report { Report }
@@ -118,17 +118,20 @@ fn unexplained_lines(lines: [Line]) -> List<Text> {
   title + indented(unicode.format_table(rows, [:right, :right]))
 }
 
-fn weak_note(weak: [Line]) -> List<Text> {
+fn weak_note(pattern: Pattern, percent: Percent) -> List<Text> {
   claim are_details(result)
 
-  if weak.is_empty() { return [] }
-  ["Set aside as weak: 2θ = {one_line(weak.map(angle_text).join(", "))}"]
+  weak = pattern.weak_lines(percent)
+  lowest = weak.first() else return []
+  listed = "Set aside as weak: 2θ = {one_line(weak.map(angle_text).join(", "))}"
+  if not pattern.lines.first_items(merit.lines_needed).has(lowest) { return [listed] }
+  [listed, "Weak peaks in the first 20 lines still affect the ranking. Delete any noise."]
 }
 
 fn indexing_lines(indexing: Indexing, settings: Settings) -> List<Text> {
   claim are_details(result)
 
-  weak_note(indexing.pattern.weak_lines(settings.weak))
+  weak_note(indexing.pattern, settings.weak)
     + cell_lines(indexing, settings.criteria.tolerance)
     + unexplained_lines(indexing.unexplained)
 }

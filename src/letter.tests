@@ -181,6 +181,7 @@ test "a stopped monoclinic search adds one line to the end of the section" {
       + "\nThe monoclinic search was stopped."
 }
 
+const ranking_note = "Weak peaks in the first 20 lines still affect the ranking. Delete any noise."
 const faint = "submitter: ann@lab.example\nwavelength: 1.5406\n30 1\n20 100\n10 0\n30 1.5"
 
 test "weak peaks are listed by angle, just before the cells or the note that there are none" {
@@ -189,21 +190,20 @@ test "weak peaks are listed by angle, just before the cells or the note that the
   indexing = Indexing.new(sample.pattern(), cells, 0.03)
   outcome: Outcome = each(:indexed(indexing), :monoclinic_stopped(indexing))
   lines = section_text(sample, (_, _) => outcome).lines()
-  expect lines[1..4] == [
+  expect lines[1..5] == [
     "3 lines at λ = 1.5406 Å",
     "No merit: M20 needs 20 lines, and this sample has 3.",
     "Set aside as weak: 2θ = 10.000, 30.000",
+    ranking_note,
   ]
 
-  expect lines[4].starts_with(if cells.is_empty() { "No cell was found." } else { "  #  lattice" })
+  expect lines[5].starts_with(if cells.is_empty() { "No cell was found." } else { "  #  lattice" })
 }
 
 test "a sample that isn't indexed has no list of weak peaks" {
   text = section_text(Sample.read("s", faint), (_, _) => :not_indexed("it was stopped"))
   expect text.lines()[3..] == ["Not indexed: it was stopped.", ""]
 }
-
-const ranking_note = "Weak peaks in the first 20 lines still affect the ranking. Delete any noise."
 
 fn section_with_weak(strong: [TwoTheta], weak: [TwoTheta]) -> Text {
   peaks = strong.map(angle => "{angle} 100\n") + weak.map(angle => "{angle} 0.5\n")

@@ -134,6 +134,7 @@ check("silicon.txt", NOISY_SILICON, """
 11 lines at λ = 1.5406 Å
 No merit: M20 needs 20 lines, and this sample has 11.
 Set aside as weak: 2θ = 12.300, 15.020, 21.870
+Weak peaks in the first 20 lines still affect the ranking. Delete any noise.
   #  lattice     a/Å     b/Å     c/Å  angles/°    V/Å³  M20  missed
   1  cubic F  5.4309  5.4309  5.4309  90 90 90  160.19    -       3
 Cell 1 misses 2θ = 12.300, 15.020, 21.870
@@ -172,6 +173,25 @@ Lines that no cell explains:
     2θ/°     d/Å
   87.700  1.1119
 """, low_lines=5, max_index=3, max_edge=13, more="--weak 5")
+
+peaks = [f"{angle} {1 if angle == '83.224' else 100}" for angle in CORUNDUM]
+check("twentieth.txt", peaks, """
+22 lines at λ = 1.5406 Å
+Set aside as weak: 2θ = 83.224
+Weak peaks in the first 20 lines still affect the ranking. Delete any noise.
+  #  lattice         a/Å     b/Å      c/Å  angles/°     V/Å³    M20  missed
+  1  hexagonal R  4.7590  4.7590  12.9906  90 90 120  254.79  341.7       0
+Lines that no cell explains: none
+""", low_lines=5, max_index=3, max_edge=13)
+
+peaks = [f"{angle} {1 if angle == '84.355' else 100}" for angle in reversed(CORUNDUM)]
+check("later.txt", peaks, """
+22 lines at λ = 1.5406 Å
+Set aside as weak: 2θ = 84.355
+  #  lattice         a/Å     b/Å      c/Å  angles/°     V/Å³    M20  missed
+  1  hexagonal R  4.7590  4.7590  12.9905  90 90 120  254.79  348.8       0
+Lines that no cell explains: none
+""", low_lines=5, max_index=3, max_edge=13)
 
 # A cube with a 20 Å edge, at the limit of 500 different peaks.
 sums = sorted({h * h + k * k + l * l for h, k, l in itertools.product(range(25), repeat=3)})[1:501]
