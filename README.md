@@ -73,6 +73,8 @@ Proved, about the mail:
 - A night's samples are grouped into one report for each submitter, with each of their samples once. Collecting the files is only tested.
 - The text that's given to the relay has one "Sample:" line for each of the report's samples, and no others. Before the next comes a "No merit:" line exactly when the file has a mistake or under twenty peaks. Reading the file, and the rest of the text, are only tested.
 
+Proved, about the limits: a file that's read without a mistake gives at most 500 different peaks, and none with a d below 0.2 Å. Working out d, that a file within the limits is accepted, and the reason that's given, are only tested. Memory use is only measured.
+
 Proved, about printing: with `--print`, the program doesn't use the network, and only reads files. What it prints is only tested.
 
 Proved, about the cells that a search returns. A search that found none would meet these too. So finding the best cells is only tested, and so is copying a search's results into the right sample's section of the email:
@@ -83,7 +85,7 @@ Proved, about the cells that a search returns. A search that found none would me
 - It adds at most `--cells`, each with at least 1.3 times the M20 of every other system's listed cell, and none to a sample of under twenty lines.
 - No listed cell is refined against a weak peak. Its last fit takes in all the indexed lines that aren't weak, at any angle. The least squares are only tested.
 - A listed cell has a merit exactly when its sample has twenty lines or more, weak or not. It's that cell's own, and no line after the twentieth affects the merit of a given cell. The formula is only tested.
-- Cells with a merit are in order of M20, highest first. Those without one are in order of a score for luck, but nothing is proved about that score, and it can put a wrong cell first (see REVIEWS.md).
+- Cells with a merit are in order of M20, highest first. Those without one are in order of a score for luck. That score is only tested, and it can put a wrong cell first.
 - A line is called unexplained only if it's one of the sample's and no listed cell indexes it, and every other line is indexed by one. Whether one cell indexes one line is only tested.
 
 Proved, about the queue. These are about one run's calls, and a run that sent nothing would meet them. That every report goes, that a recorded one isn't sent again, and what survives a crash, are only tested:
@@ -98,6 +100,8 @@ Tested:
 - Refinement and the search, on a pattern for each lattice, and on quartz, barite, silicon, corundum, zirconia and diopside. On small searches, no triple's trial is skipped and the first cell is the best of them all.
 - A monoclinic cell's setting, against a search for its lattice's shortest vectors. The time limit of each search.
 - Which peaks are weak, at exactly the percentage and at extreme intensities, and the report's list of them. That a report with none is the same as without the intensities.
+- The note that weak peaks affect the ranking. Which peaks are far, that they take nothing from a crystal's cell, and the time that one adds.
+- That two tries of a report share a Message-ID just if their text is the same, across changed options and files.
 - That a printed report is the email's text, and printing while a run has the queue.
 - Reading generated files, odd names and addresses, and the email's rows, misses and unexplained lines.
 - Many nights in a row against a plain list, with reused names and a relay that's down. Damaged nights, misplaced samples and a file that's too large for memory.
