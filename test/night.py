@@ -160,7 +160,7 @@ def a_stopped_monoclinic_search_leaves_the_other_cells():
     zirconia = [17.43, 24.05, 24.437, 28.171, 31.455, 34.138, 34.396, 35.281, 35.875, 38.376]
     zirconia += [38.547, 38.802, 39.411, 39.946, 40.702, 41.128, 41.361, 43.777, 44.797, 48.898]
     # With these options, the monoclinic search takes forty times as long as the other.
-    options = ["--max-index", "1", "--low-lines", "20", "--cells", "1", "--time-limit", "4s"]
+    options = ["--max-index", "1", "--low-lines", "20", "--cells", "1", "--time-limit", "2s"]
     new_queue("slow", {"z": ("ann", zirconia)})
     printed = print_report(0, "slow/z", *options)
     errors = run(0, "slow", "--no-tls", *options)
