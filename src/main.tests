@@ -1,8 +1,8 @@
 // These tests run the real main on a simulated machine, beside a fake relay.
 import tasks
 import server/scenarios {
-  CommandResult, OutgoingCall, checkpoint, mail_relay_address, main_host, move_clock, power_loss,
-  read_file, run_command, set_peer, write_file,
+  CommandResult, OutgoingCall, PeerResponse, checkpoint, mail_relay_address, main_host, move_clock,
+  power_loss, read_file, run_command, set_peer, write_file,
 }
 import ./crystals { Crystal }
 
@@ -16,11 +16,24 @@ fn with_queue(files: [(Str, [u8])], scene: fn()) {
   scenarios.run(main, autostart: false, files: files, scene)
 }
 
-// The options keep the search small.
-fn run_night(more: Str = "") -> CommandResult {
-  run_command(
-    "q --relay {mail_relay_address("smtp")} --from xrd@lab.example --max-index 1 --low-lines 3 {more}"
-  )
+fn relay_address() -> Text { mail_relay_address("smtp") }
+
+// Sets how the relay responds from now on.
+fn set_relay(response: PeerResponse) {
+  // Asking for the fake relay's address is what creates it, and a test may not have had a run yet.
+  _ = relay_address()
+  set_peer("smtp", response)
+}
+
+const small_search = "--max-index 1 --low-lines 3"
+
+fn run_night(options: Str = "") -> CommandResult {
+  run_command("q --relay {relay_address()} --from xrd@lab.example {small_search} {options}")
+}
+
+// Prints the file's report, from the same search as `run_night`'s.
+fn run_print(path: Str, options: Str) -> CommandResult {
+  run_command("--print {path} {small_search} {options}")
 }
 
 fn samples_in(mail: OutgoingCall) -> List<Text> {
@@ -197,8 +210,7 @@ test "two runs at once send each report once" with scenarios {
 test "a night that the relay missed keeps its own report, even if a name is used again"
     with scenarios {
   with_queue(small_queue, () => {
-    _ = mail_relay_address("smtp")
-    set_peer("smtp", :down)
+    set_relay(:down)
     expect run_night() == CommandResult {
       exit_code: 1,
       stderr: """
@@ -210,7 +222,7 @@ test "a night that the relay missed keeps its own report, even if a name is used
 
     move_clock(24h)
     write_file("q/a1", "submitter: bo@lab.example")
-    set_peer("smtp", :ok)
+    set_relay(:ok)
     expect run_night().exit_code == 0
     expect mail_to("ann").map(samples_in) == [["a1", "a2"]]
     expect mail_to("bo").map(samples_in) == [["b1"], ["a1"]]
@@ -238,13 +250,12 @@ test "a file with no submitter holds nobody up, and is reported once it's mended
 
 test "a report that has changed since it was tried has a new Message-ID" with scenarios {
   with_queue([("q/a1", "submitter: ann@lab.example")], () => {
-    _ = mail_relay_address("smtp")
-    set_peer("smtp", :drop)
+    set_relay(:drop)
     for _ in 0..2 { expect run_night().exit_code == 1 }
 
     // Otherwise a mail program could discard the mended sample's results as a repeat.
     write_file("q/pending/2027-03-01/a1", "submitter: ann@lab.example\nwavelength: 1.5406")
-    set_peer("smtp", :ok)
+    set_relay(:ok)
     expect run_night().exit_code == 0
     ids = mail_to("ann").map(mail => mail.header("message-id"))
     expect ids.size == 3 and ids[0] == ids[1] and ids[1] != ids[2]
@@ -317,7 +328,6 @@ test "over many nights, each person gets one mail for each night that has sample
   steps: Steps,
 ) with scenarios {
   with_queue([("q/.keep", "")], () => {
-    _ = mail_relay_address("smtp")
     var waiting = List<Queued>(), nights = List<List<Queued>>()
     for at, step in steps + [Step.run] {
       match step {
@@ -327,7 +337,7 @@ test "over many nights, each person gets one mail for each night that has sample
           write_file("q/{name.name}", "submitter: {owner.name}@lab.example\nwavelength: {at + 1}")
         }
         :run | :run_while_relay_is_down => {
-          set_peer("smtp", if step is :run { :ok } else { :down })
+          set_relay(if step is :run { :ok } else { :down })
           exit_code = run_night().exit_code
           if step is :run { expect exit_code == 0 }
           nights.push(replace(edit waiting, []).sorted_by(queued => Int(queued.name)))
@@ -510,7 +520,7 @@ test "--print writes the text that the sample would be mailed" with scenarios {
   contents = each(sample_file("ann", 20), sample_file("ann", 19), sample_file("ann", 3) + "oops")
   options = "--cells 2 --max-edge 12 --tolerance 0.05"
   with_queue([("q/cube", contents)], () => {
-    printed = run_command("--print q/cube --max-index 1 --low-lines 3 {options}")
+    printed = run_print("q/cube", options)
     expect run_night(options).exit_code == 0
     expect printed == CommandResult { stdout: mail_to("ann")[0].body.replace("\r\n", "\n") }
   })
@@ -518,7 +528,7 @@ test "--print writes the text that the sample would be mailed" with scenarios {
 
 test "--print ignores the mail's options, mails nothing and changes no file" with scenarios {
   with_queue(small_queue, () => {
-    relay = mail_relay_address("smtp")
+    relay = relay_address()
     options = each("", "--relay {relay} --from xrd@lab.example", "--relay a --from nobody --no-tls")
     before = files_on_disk()
     result = run_command("--print q/a1 {options}")
@@ -627,7 +637,7 @@ test "--weak decides which peaks are set aside, in a night's run and in print" w
   file = with_intensities(sample_file("ann", 6), [1000]) + "7 20\n6 19\n5 0\n"
   options = "--cells 1 --max-edge 12 {option}"
   with_queue([("q/cube", file)], () => {
-    printed = run_command("--print q/cube --max-index 1 --low-lines 3 {options}")
+    printed = run_print("q/cube", options)
     expect run_night(options).exit_code == 0
     report = mail_to("ann")[0].body
     expect printed == CommandResult { stdout: report.replace("\r\n", "\n") }
@@ -684,10 +694,9 @@ test "a sample that's beyond a limit is listed once, with the reason" with scena
 
 test "a restart with other options sends its other results under a new Message-ID" with scenarios {
   with_queue([("q/cube", sample_file("ann", 6))], () => {
-    _ = mail_relay_address("smtp")
-    set_peer("smtp", :drop)
+    set_relay(:drop)
     expect run_night("--max-edge 5").exit_code == 1
-    set_peer("smtp", :ok)
+    set_relay(:ok)
     expect run_night().exit_code == 0
 
     [first, second] = mail_to("ann") else panic("the relay got both")
@@ -718,8 +727,7 @@ test "however a night is tried again, two mails share a Message-ID just if one r
   tries: Tries,
 ) with scenarios {
   with_queue([("q/.keep", "")], () => {
-    _ = mail_relay_address("smtp")
-    set_peer("smtp", :drop)
+    set_relay(:drop)
     for (tweak, ending) in tries {
       file = with_intensities(sample_file("ann", 4), [100]) + ending.text
       write_file("q/pending/2027-03-01/cube", file)
@@ -739,11 +747,10 @@ test "however a night is tried again, two mails share a Message-ID just if one r
 
 test "the same text has another Message-ID on another night, or for another person" with scenarios {
   with_queue([("q/s", "submitter: ann@lab.example")], () => {
-    _ = mail_relay_address("smtp")
-    set_peer("smtp", :drop)
+    set_relay(:drop)
     expect run_night().exit_code == 1
     for path in ["q/pending/2027-03-01/s", "q/s"] { write_file(path, "submitter: bo@lab.example") }
-    set_peer("smtp", :ok)
+    set_relay(:ok)
     expect run_night().exit_code == 0
 
     mails = mail_to("ann") + mail_to("bo")
