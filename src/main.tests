@@ -1,4 +1,5 @@
-// These tests run the real main on a simulated machine, beside a fake relay.
+// Runs the real main on a simulated machine, beside a fake relay. This file tests the command line,
+// and has the helpers for end_to_end/, where each other subject has a file.
 import tasks
 import server/scenarios {
   CommandResult, OutgoingCall, PeerResponse, checkpoint, mail_relay_address, main_host, move_clock,
@@ -6,20 +7,20 @@ import server/scenarios {
 }
 import ./crystals { Crystal }
 
-fn sample_file(submitter: Str, line_count: Size) -> Text {
+pub fn sample_file(submitter: Str, line_count: Size) -> Text {
   positions = Crystal.new(:cubic_p, 8000, 8000, 8000).positions(line_count, 0.005)
   lines = positions.map(angle => angle.to_fixed(3)).join("\n")
   "submitter: {submitter}@lab.example\nwavelength: 1.5406\n{lines}\n"
 }
 
-fn with_queue(files: [(Str, [u8])], scene: fn()) {
+pub fn with_queue(files: [(Str, [u8])], scene: fn()) {
   scenarios.run(main, autostart: false, files: files, scene)
 }
 
-fn relay_address() -> Text { mail_relay_address("smtp") }
+pub fn relay_address() -> Text { mail_relay_address("smtp") }
 
 // Sets how the relay responds from now on.
-fn set_relay(response: PeerResponse) {
+pub fn set_relay(response: PeerResponse) {
   // Asking for the fake relay's address is what creates it, and a test may not have had a run yet.
   _ = relay_address()
   set_peer("smtp", response)
@@ -27,20 +28,20 @@ fn set_relay(response: PeerResponse) {
 
 const small_search = "--max-index 1 --low-lines 3"
 
-fn run_night(options: Str = "") -> CommandResult {
+pub fn run_night(options: Str = "") -> CommandResult {
   run_command("q --relay {relay_address()} --from xrd@lab.example {small_search} {options}")
 }
 
 // Prints the file's report, from the same search as `run_night`'s.
-fn run_print(path: Str, options: Str) -> CommandResult {
+pub fn run_print(path: Str, options: Str) -> CommandResult {
   run_command("--print {path} {small_search} {options}")
 }
 
-fn samples_in(mail: OutgoingCall) -> List<Text> {
+pub fn samples_in(mail: OutgoingCall) -> List<Text> {
   mail.body.lines().filter_map(line => line.strip_prefix("Sample: ")).map(name => "{name}")
 }
 
-fn mail_to(name: Str) -> List<OutgoingCall> {
+pub fn mail_to(name: Str) -> List<OutgoingCall> {
   scenarios.Checkpoint {}.outgoing_calls("MAIL {name}@lab.example")
 }
 
@@ -158,7 +159,7 @@ test "wrong options and a missing queue end the run with 2" with scenarios {
 }
 
 // Samples without lines, which make a run cheap enough to repeat many times.
-const small_queue: [(Str, [u8])] = [
+pub const small_queue: [(Str, [u8])] = [
   ("q/a1", "submitter: ann@lab.example"),
   ("q/b1", "submitter: bo@lab.example"),
   ("q/a2", "submitter: ann@lab.example"),
@@ -228,37 +229,6 @@ test "a night that the relay missed keeps its own report, even if a name is used
     expect mail_to("bo").map(samples_in) == [["b1"], ["a1"]]
     expect mail_to("bo")[1].header("subject") == "Indexing report 2027-03-02: 1 sample"
     expect mail_to("bo")[0].header("message-id") != mail_to("bo")[1].header("message-id")
-  })
-}
-
-test "a file with no submitter holds nobody up, and is reported once it's mended" with scenarios {
-  with_queue(small_queue, () => {
-    write_file("q/a3", "submitter: ann")
-    warning =
-      "nightly-index: pending/2027-03-01/a3 isn't reported: its submitter isn't one email address\n"
-    for _ in 0..2 {
-      result = run_night()
-      expect result.exit_code == 1 and result.stderr == warning
-    }
-
-    write_file("q/pending/2027-03-01/a3", "submitter: ann@lab.example")
-    expect run_night().exit_code == 0
-    expect mail_to("ann").map(samples_in) == [["a1", "a2"], ["a3"]]
-    expect mail_to("bo").size == 1
-  })
-}
-
-test "a report that has changed since it was tried has a new Message-ID" with scenarios {
-  with_queue([("q/a1", "submitter: ann@lab.example")], () => {
-    set_relay(:drop)
-    for _ in 0..2 { expect run_night().exit_code == 1 }
-
-    // Otherwise a mail program could discard the mended sample's results as a repeat.
-    write_file("q/pending/2027-03-01/a1", "submitter: ann@lab.example\nwavelength: 1.5406")
-    set_relay(:ok)
-    expect run_night().exit_code == 0
-    ids = mail_to("ann").map(mail => mail.header("message-id"))
-    expect ids.size == 3 and ids[0] == ids[1] and ids[1] != ids[2]
   })
 }
 
@@ -358,44 +328,6 @@ test "over many nights, each person gets one mail for each night that has sample
   })
 }
 
-test "a damaged record stops its night before anything is sent twice" with scenarios {
-  with_queue(small_queue, () => {
-    write_file("q/a3", "no submitter, so the night stays pending")
-    expect run_night().exit_code == 1
-    write_file("q/pending/2027-03-01/.sent", "[")
-
-    since = checkpoint()
-    expect run_night() == CommandResult {
-      exit_code: 1,
-      stderr: "nightly-index: 2027-03-01 isn't reported: pending/2027-03-01/.sent is damaged\n",
-    }
-
-    expect since.outgoing_calls("MAIL").is_empty()
-  })
-}
-
-test "a sample that's dropped straight into pending/ isn't passed over in silence" with scenarios {
-  with_queue([("q/pending/a1", "submitter: ann@lab.example")], () => {
-    result = run_night()
-    expect result.exit_code == 1 and result.stderr.contains("a1 isn't reported")
-  })
-}
-
-type FolderName = pending | scans
-type Place = List<FolderName> where it.size <= 3
-
-test "wherever a sample is put, it's mailed or the manager is told" (place: Place) with scenarios {
-  path = "q/{place.map(folder => "{folder.name}/").join("")}a1"
-  with_queue([(path, "submitter: ann@lab.example"), ("q/pending/.DS_Store", "")], () => {
-    result = run_night()
-    if place.is_empty() or place.size == 2 and place[0] is :pending {
-      expect result.exit_code == 0 and mail_to("ann").map(samples_in) == [["a1"]]
-    } else {
-      expect result.exit_code == 1 and result.stderr.contains("isn't reported")
-    }
-  })
-}
-
 test "an odd name is listed once, and isn't sent again" with scenarios {
   (name, shown) = each(
     (`a "b" \c `, `a "b" \c `),
@@ -440,62 +372,6 @@ test "no address can stop the run, or draw someone else's samples" (
     } else {
       expect result.exit_code == 1
       expect result.stderr.contains("a0 isn't reported: its submitter isn't one email address")
-    }
-  })
-}
-
-test "an old night's damaged record doesn't hold up tonight's reports" with scenarios {
-  with_queue(small_queue, () => {
-    write_file("q/pending/2027-02-01/c1", "submitter: cy@lab.example")
-    write_file("q/pending/2027-02-01/.sent", "[")
-    _ = run_night()
-    expect mail_to("ann").map(samples_in) == [["a1", "a2"]]
-    expect mail_to("cy").is_empty()
-  })
-}
-
-type Trouble =
-  | damaged_record
-  | record_is_a_folder
-  | unreadable_record
-  | unreadable_folder
-  | unreadable_sample
-  | unowned_sample
-  | already_archived
-
-fn Trouble.befall(self, night: Str) {
-  folder = "q/pending/{night}"
-  write_file("{folder}/c1", "submitter: cy@lab.example")
-  match self {
-    :damaged_record => write_file("{folder}/.sent", "[")
-    :record_is_a_folder => write_file("{folder}/.sent/x", "")
-    :unreadable_record => {
-      write_file("{folder}/.sent", `{"names":["c1"]}`)
-      deny("{folder}/.sent")
-    }
-    :unreadable_folder => deny(folder)
-    :unreadable_sample => deny("{folder}/c1")
-    :unowned_sample => write_file("{folder}/c1", "")
-    :already_archived => write_file("q/reported/{night}/c1", "submitter: cy@lab.example")
-  }
-}
-
-fn deny(path: Str) { main_host().edit_disk(disk => disk.denied.push(path)) }
-
-type Troubles = List<Trouble> where 1 <= it.size <= 4
-
-test "whatever is wrong with earlier nights, each is named, and tonight's reports go" (
-  troubles: Troubles,
-) with scenarios {
-  with_queue(small_queue, () => {
-    for at, trouble in troubles { trouble.befall("2027-02-0{at + 1}") }
-    for _ in 0..2 {
-      result = run_night()
-      expect mail_to("ann").map(samples_in) == [["a1", "a2"]]
-      expect mail_to("bo").map(samples_in) == [["b1"]]
-      expect mail_to("cy").size == troubles.count(trouble => trouble is :already_archived)
-      expect result.exit_code == 1
-      for at in 0..troubles.size { expect result.stderr.contains("2027-02-0{at + 1}") }
     }
   })
 }
@@ -617,7 +493,7 @@ test "a monoclinic sample is mailed its cell, above the best of the other system
 }
 
 // Gives each of the file's peaks an intensity, going round `intensities`.
-fn with_intensities(file: Str, intensities: [Int]) -> Text {
+pub fn with_intensities(file: Str, intensities: [Int]) -> Text {
   var text = ""
   for at, line in file.lines() {
     text.add(if at < 2 { "{line}\n" } else { "{line}\t{intensities[at % intensities.size]}\n" })
@@ -690,71 +566,4 @@ test "a sample that's beyond a limit is listed once, with the reason" with scena
       ]
     },
   )
-}
-
-test "a restart with other options sends its other results under a new Message-ID" with scenarios {
-  with_queue([("q/cube", sample_file("ann", 6))], () => {
-    set_relay(:drop)
-    expect run_night("--max-edge 5").exit_code == 1
-    set_relay(:ok)
-    expect run_night().exit_code == 0
-
-    [first, second] = mail_to("ann") else panic("the relay got both")
-    expect first.body != second.body and first.header("message-id") != second.header("message-id")
-  })
-}
-
-// Only some of these change a report's text.
-table Tweak  | option: Str {
-  plain      | ""
-  more_time  | "--time-limit 2h"
-  one_cell   | "--cells 1"
-  short_edge | "--max-edge 5"
-  loose      | "--tolerance 0.05"
-  none_weak  | "--weak 0"
-}
-
-table Ending | text: Str {
-  as_queued  | ""
-  comment    | "# checked"
-  weak_peak  | "40 1"
-  mistake    | "oops"
-}
-
-type Tries = List<(Tweak, Ending)> where 2 <= it.size <= 5
-
-test "however a night is tried again, two mails share a Message-ID just if one repeats the other" (
-  tries: Tries,
-) with scenarios {
-  with_queue([("q/.keep", "")], () => {
-    set_relay(:drop)
-    for (tweak, ending) in tries {
-      file = with_intensities(sample_file("ann", 4), [100]) + ending.text
-      write_file("q/pending/2027-03-01/cube", file)
-      expect run_night(tweak.option).exit_code == 1
-      move_clock(24h)
-    }
-
-    mails = mail_to("ann")
-    expect mails.size == tries.size
-    for one in mails {
-      for other in mails {
-        expect (one.header("message-id") == other.header("message-id")) == (one.body == other.body)
-      }
-    }
-  })
-}
-
-test "the same text has another Message-ID on another night, or for another person" with scenarios {
-  with_queue([("q/s", "submitter: ann@lab.example")], () => {
-    set_relay(:drop)
-    expect run_night().exit_code == 1
-    for path in ["q/pending/2027-03-01/s", "q/s"] { write_file(path, "submitter: bo@lab.example") }
-    set_relay(:ok)
-    expect run_night().exit_code == 0
-
-    mails = mail_to("ann") + mail_to("bo")
-    expect mails.all(mail => mail.body == mails[0].body)
-    expect Set.of(mails.map(mail => mail.header("message-id"))).size == 3
-  })
 }
