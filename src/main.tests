@@ -77,7 +77,7 @@ test "wrong options and a missing queue end the run with 2" with scenarios {
   })
 }
 
-test "a night's run still needs its queue, --relay and --from" with scenarios {
+test "a night's run needs its queue, --relay and --from" with scenarios {
   (command, message) = each(
     ("q --from xrd@lab.example", "--relay is needed"),
     ("q --from xrd@lab.example --relay a", "--relay has to be HOST:PORT, with both parts"),

@@ -57,16 +57,6 @@ test "a damaged record stops its night before anything is sent twice" with scena
   })
 }
 
-test "an old night's damaged record doesn't hold up tonight's reports" with scenarios {
-  with_queue(small_queue, () => {
-    write_file("q/pending/2027-02-01/c1", "submitter: cy@lab.example")
-    write_file("q/pending/2027-02-01/.sent", "[")
-    _ = run_night()
-    expect mail_to("ann").map(samples_in) == [["a1", "a2"]]
-    expect mail_to("cy").is_empty()
-  })
-}
-
 type Trouble =
   | damaged_record
   | record_is_a_folder
@@ -95,11 +85,8 @@ fn Trouble.befall(self, night: Str) {
 
 fn deny(path: Str) { main_host().edit_disk(disk => disk.denied.push(path)) }
 
-type Troubles = List<Trouble> where 1 <= it.size <= 4
-
-test "whatever is wrong with earlier nights, each is named, and tonight's reports go" (
-  troubles: Troubles,
-) with scenarios {
+// Gives each trouble an earlier night of its own, and then runs tonight's queue twice.
+fn check_tonight_goes_despite(troubles: [Trouble]) {
   with_queue(small_queue, () => {
     for at, trouble in troubles { trouble.befall("2027-02-0{at + 1}") }
     for _ in 0..2 {
@@ -111,4 +98,16 @@ test "whatever is wrong with earlier nights, each is named, and tonight's report
       for at in 0..troubles.size { expect result.stderr.contains("2027-02-0{at + 1}") }
     }
   })
+}
+
+test "an earlier night's trouble is named, and doesn't hold up tonight's reports" with scenarios {
+  check_tonight_goes_despite([each(Trouble.all)])
+}
+
+type Troubles = List<Trouble> where 1 <= it.size <= 4
+
+test "whatever is wrong with earlier nights, each is named, and tonight's reports go" (
+  troubles: Troubles,
+) with scenarios {
+  check_tonight_goes_despite(troubles)
 }
