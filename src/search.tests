@@ -1,16 +1,6 @@
 import ./crystals { Crystal, Edge, copper, with_weak, triple_lattices }
 import ./pattern { TwoTheta }
-
-// These keep the search small enough for a test.
-fn settings(max_index: Size, low_lines: Size = 4, cell_count: Size = 3) -> Settings {
-  Settings {
-    max_index,
-    low_lines,
-    cell_count,
-    criteria: Criteria { tolerance: 0.03, max_edge: 12.0 },
-    weak: 2.0,
-  }
-}
+import ./search_helpers { CellCount, Strays, check_unexplained, settings, stray_angles }
 
 test "the true cell ranks first, in every lattice that triples reach" {
   crystal = Crystal.new(each(triple_lattices), 7130, 8410, 9270)
@@ -73,12 +63,9 @@ test "fewer than three lines give no cell, and stay unexplained" {
   expect index(pattern, settings(2)) == Indexing { pattern, cells: [], unexplained: pattern.lines }
 }
 
-// Angles are in thousandths of a degree.
-type Stray = Int where 10_000 <= it <= 70_000
-type Strays = List<Stray> where it.size <= 4
+// In thousandths of a degree.
 type Tolerance = Int where 10 <= it <= 100
 type LineCount = Int where 3 <= it <= 24
-type CellCount = Int where 1 <= it <= 4
 
 // A crystal's lines, mixed with some that aren't its own, and the settings to search them with.
 data Mixture {
@@ -92,30 +79,18 @@ data Mixture {
 
 fn Mixture.pattern(self) -> Pattern {
   crystal = Crystal.new(@lattice, @edges[0], @edges[1], @edges[2])
-  strays: List<TwoTheta> = @strays.map(stray => F64(stray) / 1000.0)
-  Pattern.new(copper, crystal.positions(@line_count, 0.02) + strays)
+  Pattern.new(copper, crystal.positions(@line_count, 0.02) + stray_angles(@strays))
 }
 
 fn Mixture.settings(self) -> Settings {
-  criteria = Criteria { tolerance: F64(@tolerance) / 1000.0, max_edge: 12.0 }
-  Settings { max_index: 1, low_lines: 4, cell_count: @cell_count, criteria, weak: 2.0 }
+  settings(1, cell_count: @cell_count, tolerance: F64(@tolerance) / 1000.0)
 }
 
 test "a line is unexplained just when the textbook puts no listed cell's line near it" (
   mixture: Mixture,
 ) {
   indexing = index(mixture.pattern(), mixture.settings())
-  tolerance = mixture.settings().criteria.tolerance
-  for line in indexing.pattern.lines {
-    gaps = indexing.cells.map(found => Crystal.of(found.cell).degrees_from(line.two_theta))
-    gap = gaps.min_by(each => each) else F64.infinity()
-
-    if indexing.unexplained.has(line) {
-      expect gap > tolerance - 1e-9
-    } else {
-      expect gap < tolerance + 1e-9
-    }
-  }
+  check_unexplained(indexing, mixture.settings().criteria.tolerance)
 }
 
 test "each listed cell has the textbook's M20" (mixture: Mixture) {
@@ -167,11 +142,7 @@ test "the last triple is tried too" {
 
 test "the best cell outlasts the batches of a triple that gives many" {
   pattern = Crystal.new(:cubic_p, 6000, 6000, 6000).pattern(6, 0.005)
-  wide = Settings {
-    ..settings(3, low_lines: 3),
-    criteria: Criteria { tolerance: 0.03, max_edge: 30.0 },
-  }
-
+  wide = settings(3, low_lines: 3, max_edge: 30.0)
   expect all_candidates(pattern, wide).size > batch_size + wide.cell_count
   check_best_is_first(pattern, wide)
 }
@@ -202,7 +173,7 @@ test "weak peaks don't crowd the others out of the trials, and are still unexpla
   expect indexing.cells[0].cell.is_same_as(crystal.cell())
   expect indexing.unexplained.map(line => line.two_theta) == noise
 
-  crowded = index(pattern, Settings { ..settings(1), weak: 1.0 })
+  crowded = index(pattern, settings(1, weak: 1.0))
   expect not crowded.cells.any(found => found.cell.is_same_as(crystal.cell()))
 }
 
@@ -231,7 +202,7 @@ test "M20 comes from the first twenty lines, weak or not" {
 
 test "every cell is one that the strong peaks give alone" (mixture: Mixture, noise: Strays) {
   strong = mixture.pattern().lines.map(line => line.two_theta)
-  pattern = with_weak(strong, noise.map(stray => TwoTheta(F64(stray) / 1000.0)))
+  pattern = with_weak(strong, stray_angles(noise))
   alone = all_candidates(mixture.pattern(), mixture.settings())
   cells = index(pattern, mixture.settings()).cells
   expect cells.is_empty() == alone.is_empty()
