@@ -1,8 +1,8 @@
 #!/usr/bin/env python3
 """Gives the built program, $PROGRAM, short samples that have one peak far above the others."""
 import os
-import pathlib
-import subprocess
+
+from samples import run_print, write_sample
 
 BARITE = 0.7093, """
     9.164 9.377 10.440 10.795 11.380 11.818 12.268 13.126 14.373 14.906 14.940 16.435 16.659 17.563
@@ -15,9 +15,8 @@ def first_cell(mineral, far_peak, *options):
     wavelength, angles = mineral
     intensity = " 100" if " " in far_peak else ""
     peaks = [angle + intensity for angle in angles.split()]
-    lines = ["submitter: ann@lab.example", f"wavelength: {wavelength}", *peaks, far_peak]
-    pathlib.Path("s").write_text("\n".join(lines))
-    text = subprocess.check_output([os.environ["PROGRAM"], "--print", "s", *options], text=True)
+    write_sample("s", [*peaks, far_peak], wavelength)
+    text = run_print("s", *options).stdout
     return next(" ".join(line.split()[1:6]) for line in text.splitlines() if line.startswith("  1 "))
 
 

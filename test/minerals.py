@@ -2,14 +2,9 @@
 """Prints the reports of some known minerals with the built program, $PROGRAM."""
 import itertools
 import math
-import os
-import pathlib
-import subprocess
 
-ZIRCONIA = """
-    17.43 24.05 24.437 28.171 31.455 34.138 34.396 35.281 35.875 38.376 38.547 38.802 39.411
-    39.946 40.702 41.128 41.361 43.777 44.797 48.898
-""".split()
+from samples import ZIRCONIA, run_print, write_sample
+
 DIOPSIDE = """
     13.697 18.891 19.941 20.172 24.263 26.655 27.608 29.922 30.263 30.93 31.609 35.041 38.327
     39.019 40.51 41.935 42.45 42.946 43.57 44.462 46.134 46.614 47.414 47.997
@@ -29,16 +24,10 @@ Limits: edges up to {max_edge} Å, lines within 0.03° of 2θ.
 """
 
 
-def print_report(name, peaks, *options):
-    lines = ["submitter: ann@lab.example", "wavelength: 1.5406", *peaks]
-    pathlib.Path(name).write_text("\n".join(lines) + "\n")
-    command = [os.environ["PROGRAM"], "--print", name, *options]
-    return subprocess.run(command, capture_output=True, text=True, check=True)
-
-
 def check(name, peaks, section, low_lines=7, max_index=2, max_edge=12, more=""):
     options = f"--cells 1 --low-lines {low_lines} --max-index {max_index} --max-edge {max_edge}"
-    result = print_report(name, peaks, *options.split(), *more.split())
+    write_sample(name, peaks)
+    result = run_print(name, *options.split(), *more.split())
     footer = FOOTER.format(low_lines=low_lines, max_index=max_index, max_edge=max_edge)
     assert result.stdout == f"Sample: {name}{section}{footer}" and not result.stderr, result.stdout
 
@@ -119,12 +108,12 @@ Lines that no cell explains: none
 """, low_lines=5, max_index=3, max_edge=14)
 
 # The lowest of these intensities is exactly 2% of the highest, so none is weak.
-check("zirconia.txt", [
-    "17.43\t60", "24.05  180", "24.437  120", "28.171\t1000 # strongest", "31.455  680",
-    "34.138  210", "34.396\t110", "35.281  130", "35.875  30", "38.376\t20", "38.547  45",
-    "38.802  25", "39.411\t20.5", "39.946  22", "40.702  120", "41.128\t50", "41.361  50",
-    "43.777  21", "44.797\t70", "48.898  35",
-], ZIRCONIA_SECTION)
+columns = [
+    "\t60", "  180", "  120", "\t1000 # strongest", "  680", "  210", "\t110", "  130", "  30", "\t20",
+    "  45", "  25", "\t20.5", "  22", "  120", "\t50", "  50", "  21", "\t70", "  35",
+]
+peaks = [angle + column for angle, column in zip(ZIRCONIA, columns, strict=True)]
+check("zirconia.txt", peaks, ZIRCONIA_SECTION)
 
 NOISY_SILICON = [
     "12.3 4", "15.02 0", "21.87 19.9", "28.442 1000", "47.303 550", "56.122 300", "69.13 60",

@@ -10,6 +10,8 @@ import subprocess
 import threading
 import time
 
+from samples import ZIRCONIA, run_print, write_sample
+
 EXAMPLES = pathlib.Path(__file__).resolve().parent.parent / "examples" / "queue"
 mails = []
 refused = set()
@@ -61,13 +63,6 @@ def run(exit_code, queue, *options):
     return errors
 
 
-def print_report(exit_code, file, *options):
-    command = [os.environ["PROGRAM"], "--print", file, *options]
-    result = subprocess.run(command, capture_output=True, text=True)
-    assert result.returncode == exit_code and bool(result.stdout) == (exit_code == 0), result
-    return result
-
-
 def section(text, name):
     assert text.count(f"Sample: {name}\n") == 1, text
     return text.split(f"Sample: {name}\n")[1].split("\n\n")[0]
@@ -82,9 +77,8 @@ def check_best_cell(text, lattice, edges):
 def new_queue(name, files):
     mails.clear()
     os.mkdir(name)
-    for file, (submitter, positions) in files.items():
-        lines = [f"submitter: {submitter}@lab.example", "wavelength: 1.5406", *map(str, positions)]
-        pathlib.Path(name, file).write_text("\n".join(lines))
+    for file, (submitter, peaks) in files.items():
+        write_sample(pathlib.Path(name, file), peaks, submitter=submitter)
 
 
 def minerals_get_their_known_cells_across_a_kill(*options):
@@ -140,7 +134,7 @@ def a_million_weak_points_get_a_short_report():
 def a_file_too_large_for_memory_holds_nobody_up():
     new_queue("huge", {"frames": ("ann", []), "s": ("bo", [])})
     os.truncate("huge/frames", 1 << 40)  # This is sparse, and takes no room.
-    assert "too large" in print_report(1, "huge/frames").stderr
+    assert "too large" in run_print("huge/frames", exit_code=1).stderr
     assert "frames isn't reported" in run(1, "huge", "--no-tls")
     assert [to for to, _ in mails] == ["bo@lab.example"]
     shutil.rmtree("huge")
@@ -157,12 +151,10 @@ def a_short_sample_whose_search_is_stopped_is_told_that_it_has_no_merit():
 
 
 def a_stopped_monoclinic_search_leaves_the_other_cells():
-    zirconia = [17.43, 24.05, 24.437, 28.171, 31.455, 34.138, 34.396, 35.281, 35.875, 38.376]
-    zirconia += [38.547, 38.802, 39.411, 39.946, 40.702, 41.128, 41.361, 43.777, 44.797, 48.898]
     # With these options, the monoclinic search takes forty times as long as the other.
     options = ["--max-index", "1", "--low-lines", "20", "--cells", "1", "--time-limit", "2s"]
-    new_queue("slow", {"z": ("ann", zirconia)})
-    printed = print_report(0, "slow/z", *options)
+    new_queue("slow", {"z": ("ann", ZIRCONIA)})
+    printed = run_print("slow/z", *options)
     errors = run(0, "slow", "--no-tls", *options)
     warning = "nightly-index: the monoclinic search of z was stopped, and its report will say so\n"
     assert errors.endswith(warning) and printed.stderr.endswith(warning)
@@ -194,7 +186,7 @@ def a_sample_is_printed_while_a_run_has_its_queue():
         while not (files := list(pathlib.Path("busy").glob("pending/*/s"))):
             assert process.poll() is None
             time.sleep(0.01)
-        assert print_report(0, files[0].resolve()).stdout.startswith("Sample: s\n0 lines")
+        assert run_print(files[0].resolve()).stdout.startswith("Sample: s\n0 lines")
         assert "another run has the queue" in run(2, "busy", "--no-tls")
     finally:
         process.kill()
