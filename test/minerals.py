@@ -2,6 +2,7 @@
 """Prints the reports of some known minerals with the built program, $PROGRAM."""
 import itertools
 import math
+import textwrap
 
 from samples import ZIRCONIA, run_print, write_sample
 
@@ -13,6 +14,19 @@ CORUNDUM = """
     25.578 35.162 37.781 41.686 43.357 46.18 52.555 57.503 59.738 61.127 61.303 66.521 68.212
     70.425 74.308 76.883 77.245 80.422 80.692 83.224 84.355 85.141
 """.split()
+NOISY_SILICON = [
+    "12.3 4", "15.02 0", "21.87 19.9", "28.442 1000", "47.303 550", "56.122 300", "69.13 60",
+    "76.377 110", "88.031 120", "94.953 60", "106.709 30",
+]
+
+ZIRCONIA_SECTION = """
+20 lines at λ = 1.5406 Å
+  #  lattice            a/Å     b/Å     c/Å  angles/°       V/Å³    M20  missed
+  1  monoclinic P    5.1507  5.2114  5.3175  90 99.23 90  140.89  203.0       0
+  2  orthorhombic C  6.8542  8.0865  5.0823  90 90 90     281.70    5.0      14
+Cell 2 misses 2θ = 24.050, 24.437, 34.138, 34.396, 35.875, 38.376, 38.547, 38.802, 39.946, 40.702, 41.128, 41.361, 43.777, 48.898
+Lines that no cell explains: none
+"""
 
 FOOTER = """
 Cells are ranked by de Wolff's M20, and one below 10 is doubtful. Without
@@ -25,169 +39,199 @@ Limits: edges up to {max_edge} Å, lines within 0.03° of 2θ.
 
 
 def check(name, peaks, section, low_lines=7, max_index=2, max_edge=12, more=""):
+    """Compares the whole report with `section`, which has what follows the sample's name."""
     options = f"--cells 1 --low-lines {low_lines} --max-index {max_index} --max-edge {max_edge}"
     write_sample(name, peaks)
     result = run_print(name, *options.split(), *more.split())
     footer = FOOTER.format(low_lines=low_lines, max_index=max_index, max_edge=max_edge)
-    assert result.stdout == f"Sample: {name}{section}{footer}" and not result.stderr, result.stdout
+    expected = f"Sample: {name}{textwrap.dedent(section)}{footer}"
+    assert result.stdout == expected and not result.stderr, result.stdout
 
 
-ZIRCONIA_SECTION = """
-20 lines at λ = 1.5406 Å
-  #  lattice            a/Å     b/Å     c/Å  angles/°       V/Å³    M20  missed
-  1  monoclinic P    5.1507  5.2114  5.3175  90 99.23 90  140.89  203.0       0
-  2  orthorhombic C  6.8542  8.0865  5.0823  90 90 90     281.70    5.0      14
-Cell 2 misses 2θ = 24.050, 24.437, 34.138, 34.396, 35.875, 38.376, 38.547, 38.802, 39.946, 40.702, 41.128, 41.361, 43.777, 48.898
-Lines that no cell explains: none
-"""
-check("zirconia.txt", ZIRCONIA, ZIRCONIA_SECTION)
+def zirconia_gets_a_primitive_monoclinic_cell():
+    check("zirconia.txt", ZIRCONIA, ZIRCONIA_SECTION)
 
-check("diopside.txt", DIOPSIDE, """
-24 lines at λ = 1.5406 Å
-  #  lattice            a/Å     b/Å     c/Å  angles/°        V/Å³    M20  missed
-  1  monoclinic C    9.7461  8.8987  5.2517  90 105.63 90  438.63  144.3       1
-  2  orthorhombic P  6.0017  8.8990  9.3857  90 90 90      501.28    5.9       8
-Cell 1 misses 2θ = 47.414
-Cell 2 misses 2θ = 24.263, 29.922, 30.930, 39.019, 42.450, 46.134, 47.414, 47.997
-Lines that no cell explains:
-    2θ/°     d/Å
-  47.414  1.9159
-""")
 
-# With longer edges, an orthorhombic cell of twice the volume comes close to the true one.
-check("diopside.txt", DIOPSIDE, """
-24 lines at λ = 1.5406 Å
-  #  lattice            a/Å      b/Å     c/Å  angles/°        V/Å³    M20  missed
-  1  monoclinic C    9.7461   8.8987  5.2517  90 105.63 90  438.63  144.3       1
-  2  orthorhombic C  5.2518  18.7713  8.8987  90 90 90      877.26  105.6       1
-Cell 1 misses 2θ = 47.414
-Cell 2 misses 2θ = 47.414
-Lines that no cell explains:
-    2θ/°     d/Å
-  47.414  1.9159
-""", max_edge=19)
+def diopside_gets_a_centered_monoclinic_cell():
+    check("diopside.txt", DIOPSIDE, """
+        24 lines at λ = 1.5406 Å
+          #  lattice            a/Å     b/Å     c/Å  angles/°        V/Å³    M20  missed
+          1  monoclinic C    9.7461  8.8987  5.2517  90 105.63 90  438.63  144.3       1
+          2  orthorhombic P  6.0017  8.8990  9.3857  90 90 90      501.28    5.9       8
+        Cell 1 misses 2θ = 47.414
+        Cell 2 misses 2θ = 24.263, 29.922, 30.930, 39.019, 42.450, 46.134, 47.414, 47.997
+        Lines that no cell explains:
+            2θ/°     d/Å
+          47.414  1.9159
+    """)
 
-check("short.txt", ZIRCONIA[:19], """
-19 lines at λ = 1.5406 Å
-No merit: M20 needs 20 lines, and this sample has 19.
-  #  lattice            a/Å     b/Å      c/Å  angles/°    V/Å³  M20  missed
-  1  orthorhombic P  5.2106  5.2494  10.1755  90 90 90  278.33    -       6
-Cell 1 misses 2θ = 28.171, 39.946, 40.702, 41.128, 41.361, 44.797
-Lines that no cell explains:
-    2θ/°     d/Å
-  28.171  3.1651
-  39.946  2.2551
-  40.702  2.2150
-  41.128  2.1930
-  41.361  2.1812
-  44.797  2.0215
-""")
 
-check("zirconia.txt", ZIRCONIA, """
-20 lines at λ = 1.5406 Å
-  #  lattice            a/Å     b/Å      c/Å  angles/°    V/Å³  M20  missed
-  1  orthorhombic P  6.3654  9.0780  10.1675  90 90 90  587.53  3.4       8
-Cell 1 misses 2θ = 28.171, 34.138, 35.875, 38.376, 38.547, 39.946, 41.361, 44.797
-Lines that no cell explains:
-    2θ/°     d/Å
-  28.171  3.1651
-  34.138  2.6243
-  35.875  2.5011
-  38.376  2.3437
-  38.547  2.3337
-  39.946  2.2551
-  41.361  2.1812
-  44.797  2.0215
-""", low_lines=3)
+def a_monoclinic_cell_stays_above_a_close_rival():
+    # With longer edges, an orthorhombic cell of twice the volume comes close to the true one.
+    check("diopside.txt", DIOPSIDE, """
+        24 lines at λ = 1.5406 Å
+          #  lattice            a/Å      b/Å     c/Å  angles/°        V/Å³    M20  missed
+          1  monoclinic C    9.7461   8.8987  5.2517  90 105.63 90  438.63  144.3       1
+          2  orthorhombic C  5.2518  18.7713  8.8987  90 90 90      877.26  105.6       1
+        Cell 1 misses 2θ = 47.414
+        Cell 2 misses 2θ = 47.414
+        Lines that no cell explains:
+            2θ/°     d/Å
+          47.414  1.9159
+    """, max_edge=19)
 
-check("corundum.txt", CORUNDUM, """
-22 lines at λ = 1.5406 Å
-  #  lattice         a/Å     b/Å      c/Å  angles/°     V/Å³    M20  missed
-  1  hexagonal R  4.7590  4.7590  12.9905  90 90 120  254.79  345.8       0
-Lines that no cell explains: none
-""", low_lines=5, max_index=3, max_edge=14)
 
-# The lowest of these intensities is exactly 2% of the highest, so none is weak.
-columns = [
-    "\t60", "  180", "  120", "\t1000 # strongest", "  680", "  210", "\t110", "  130", "  30", "\t20",
-    "  45", "  25", "\t20.5", "  22", "  120", "\t50", "  50", "  21", "\t70", "  35",
-]
-peaks = [angle + column for angle, column in zip(ZIRCONIA, columns, strict=True)]
-check("zirconia.txt", peaks, ZIRCONIA_SECTION)
+def nineteen_lines_get_no_monoclinic_cell():
+    check("short.txt", ZIRCONIA[:19], """
+        19 lines at λ = 1.5406 Å
+        No merit: M20 needs 20 lines, and this sample has 19.
+          #  lattice            a/Å     b/Å      c/Å  angles/°    V/Å³  M20  missed
+          1  orthorhombic P  5.2106  5.2494  10.1755  90 90 90  278.33    -       6
+        Cell 1 misses 2θ = 28.171, 39.946, 40.702, 41.128, 41.361, 44.797
+        Lines that no cell explains:
+            2θ/°     d/Å
+          28.171  3.1651
+          39.946  2.2551
+          40.702  2.2150
+          41.128  2.1930
+          41.361  2.1812
+          44.797  2.0215
+    """)
 
-NOISY_SILICON = [
-    "12.3 4", "15.02 0", "21.87 19.9", "28.442 1000", "47.303 550", "56.122 300", "69.13 60",
-    "76.377 110", "88.031 120", "94.953 60", "106.709 30",
-]
-check("silicon.txt", NOISY_SILICON, """
-11 lines at λ = 1.5406 Å
-No merit: M20 needs 20 lines, and this sample has 11.
-Set aside as weak: 2θ = 12.300, 15.020, 21.870
-Weak peaks in the first 20 lines still affect the ranking. Delete any noise.
-  #  lattice     a/Å     b/Å     c/Å  angles/°    V/Å³  M20  missed
-  1  cubic F  5.4309  5.4309  5.4309  90 90 90  160.19    -       3
-Cell 1 misses 2θ = 12.300, 15.020, 21.870
-Lines that no cell explains:
-    2θ/°     d/Å
-  12.300  7.1902
-  15.020  5.8937
-  21.870  4.0607
-""", low_lines=3, max_index=3, max_edge=8)
 
-check("silicon.txt", NOISY_SILICON, """
-11 lines at λ = 1.5406 Å
-No merit: M20 needs 20 lines, and this sample has 11.
-  #  lattice            a/Å     b/Å     c/Å  angles/°    V/Å³  M20  missed
-  1  orthorhombic P  4.0618  5.8941  7.1902  90 90 90  172.14    -       6
-Cell 1 misses 2θ = 28.442, 56.122, 69.130, 76.377, 88.031, 94.953
-Lines that no cell explains:
-    2θ/°     d/Å
-  28.442  3.1356
-  56.122  1.6375
-  69.130  1.3577
-  76.377  1.2459
-  88.031  1.1086
-  94.953  1.0452
-""", low_lines=3, max_index=3, max_edge=8, more="--weak 0")
+def three_low_lines_give_no_monoclinic_cell():
+    check("zirconia.txt", ZIRCONIA, """
+        20 lines at λ = 1.5406 Å
+          #  lattice            a/Å     b/Å      c/Å  angles/°    V/Å³  M20  missed
+          1  orthorhombic P  6.3654  9.0780  10.1675  90 90 90  587.53  3.4       8
+        Cell 1 misses 2θ = 28.171, 34.138, 35.875, 38.376, 38.547, 39.946, 41.361, 44.797
+        Lines that no cell explains:
+            2θ/°     d/Å
+          28.171  3.1651
+          34.138  2.6243
+          35.875  2.5011
+          38.376  2.3437
+          38.547  2.3337
+          39.946  2.2551
+          41.361  2.1812
+          44.797  2.0215
+    """, low_lines=3)
 
-intensities = [70, 97, 42, 6, 100, 6, 42, 82, 6, 7, 9, 30, 45, 6, 6, 13, 7, 6, 6, 6, 6, 5]
-peaks = [f"{angle} {intensity}" for angle, intensity in zip(CORUNDUM, intensities)]
-check("corundum.txt", peaks + ["86.375 4.9", "87.7 1", "41.686 0.5"], """
-24 lines at λ = 1.5406 Å
-Set aside as weak: 2θ = 86.375, 87.700
-  #  lattice         a/Å     b/Å      c/Å  angles/°     V/Å³    M20  missed
-  1  hexagonal R  4.7590  4.7590  12.9905  90 90 120  254.79  345.8       1
-Cell 1 misses 2θ = 87.700
-Lines that no cell explains:
-    2θ/°     d/Å
-  87.700  1.1119
-""", low_lines=5, max_index=3, max_edge=13, more="--weak 5")
 
-peaks = [f"{angle} {1 if angle == '83.224' else 100}" for angle in CORUNDUM]
-check("twentieth.txt", peaks, """
-22 lines at λ = 1.5406 Å
-Set aside as weak: 2θ = 83.224
-Weak peaks in the first 20 lines still affect the ranking. Delete any noise.
-  #  lattice         a/Å     b/Å      c/Å  angles/°     V/Å³    M20  missed
-  1  hexagonal R  4.7590  4.7590  12.9906  90 90 120  254.79  341.7       0
-Lines that no cell explains: none
-""", low_lines=5, max_index=3, max_edge=13)
+def corundum_gets_a_rhombohedral_cell():
+    check("corundum.txt", CORUNDUM, """
+        22 lines at λ = 1.5406 Å
+          #  lattice         a/Å     b/Å      c/Å  angles/°     V/Å³    M20  missed
+          1  hexagonal R  4.7590  4.7590  12.9905  90 90 120  254.79  345.8       0
+        Lines that no cell explains: none
+    """, low_lines=5, max_index=3, max_edge=14)
 
-peaks = [f"{angle} {1 if angle == '84.355' else 100}" for angle in reversed(CORUNDUM)]
-check("later.txt", peaks, """
-22 lines at λ = 1.5406 Å
-Set aside as weak: 2θ = 84.355
-  #  lattice         a/Å     b/Å      c/Å  angles/°     V/Å³    M20  missed
-  1  hexagonal R  4.7590  4.7590  12.9905  90 90 120  254.79  348.8       0
-Lines that no cell explains: none
-""", low_lines=5, max_index=3, max_edge=13)
 
-# A cube with a 20 Å edge, at the limit of 500 different peaks.
-sums = sorted({h * h + k * k + l * l for h, k, l in itertools.product(range(25), repeat=3)})[1:501]
-peaks = [f"{2 * math.degrees(math.asin(1.5406 * math.sqrt(n) / 40)):.2f}" for n in sums]
-check("long.txt", peaks + peaks[:1], """
-500 lines at λ = 1.5406 Å
-  #  lattice      a/Å      b/Å      c/Å  angles/°     V/Å³    M20  missed
-  1  cubic P  20.0000  20.0000  20.0000  90 90 90  8000.02  142.7       0
-Lines that no cell explains: none
-""", low_lines=3, max_index=1, max_edge=21)
+def intensities_change_nothing_if_none_is_weak():
+    # The lowest of these intensities is exactly 2% of the highest, so none is weak.
+    columns = [
+        "\t60", "  180", "  120", "\t1000 # strongest", "  680", "  210", "\t110", "  130", "  30",
+        "\t20", "  45", "  25", "\t20.5", "  22", "  120", "\t50", "  50", "  21", "\t70", "  35",
+    ]
+    peaks = [angle + column for angle, column in zip(ZIRCONIA, columns, strict=True)]
+    check("zirconia.txt", peaks, ZIRCONIA_SECTION)
+
+
+def weak_noise_does_not_hide_silicon():
+    check("silicon.txt", NOISY_SILICON, """
+        11 lines at λ = 1.5406 Å
+        No merit: M20 needs 20 lines, and this sample has 11.
+        Set aside as weak: 2θ = 12.300, 15.020, 21.870
+        Weak peaks in the first 20 lines still affect the ranking. Delete any noise.
+          #  lattice     a/Å     b/Å     c/Å  angles/°    V/Å³  M20  missed
+          1  cubic F  5.4309  5.4309  5.4309  90 90 90  160.19    -       3
+        Cell 1 misses 2θ = 12.300, 15.020, 21.870
+        Lines that no cell explains:
+            2θ/°     d/Å
+          12.300  7.1902
+          15.020  5.8937
+          21.870  4.0607
+    """, low_lines=3, max_index=3, max_edge=8)
+
+
+def noise_hides_silicon_if_nothing_is_set_aside():
+    check("silicon.txt", NOISY_SILICON, """
+        11 lines at λ = 1.5406 Å
+        No merit: M20 needs 20 lines, and this sample has 11.
+          #  lattice            a/Å     b/Å     c/Å  angles/°    V/Å³  M20  missed
+          1  orthorhombic P  4.0618  5.8941  7.1902  90 90 90  172.14    -       6
+        Cell 1 misses 2θ = 28.442, 56.122, 69.130, 76.377, 88.031, 94.953
+        Lines that no cell explains:
+            2θ/°     d/Å
+          28.442  3.1356
+          56.122  1.6375
+          69.130  1.3577
+          76.377  1.2459
+          88.031  1.1086
+          94.953  1.0452
+    """, low_lines=3, max_index=3, max_edge=8, more="--weak 0")
+
+
+def a_repeated_peak_is_only_weak_if_its_highest_intensity_is():
+    intensities = [70, 97, 42, 6, 100, 6, 42, 82, 6, 7, 9, 30, 45, 6, 6, 13, 7, 6, 6, 6, 6, 5]
+    peaks = [f"{angle} {intensity}" for angle, intensity in zip(CORUNDUM, intensities)]
+    check("corundum.txt", peaks + ["86.375 4.9", "87.7 1", "41.686 0.5"], """
+        24 lines at λ = 1.5406 Å
+        Set aside as weak: 2θ = 86.375, 87.700
+          #  lattice         a/Å     b/Å      c/Å  angles/°     V/Å³    M20  missed
+          1  hexagonal R  4.7590  4.7590  12.9905  90 90 120  254.79  345.8       1
+        Cell 1 misses 2θ = 87.700
+        Lines that no cell explains:
+            2θ/°     d/Å
+          87.700  1.1119
+    """, low_lines=5, max_index=3, max_edge=13, more="--weak 5")
+
+
+def a_weak_twentieth_line_brings_the_note_on_ranking():
+    peaks = [f"{angle} {1 if angle == '83.224' else 100}" for angle in CORUNDUM]
+    check("twentieth.txt", peaks, """
+        22 lines at λ = 1.5406 Å
+        Set aside as weak: 2θ = 83.224
+        Weak peaks in the first 20 lines still affect the ranking. Delete any noise.
+          #  lattice         a/Å     b/Å      c/Å  angles/°     V/Å³    M20  missed
+          1  hexagonal R  4.7590  4.7590  12.9906  90 90 120  254.79  341.7       0
+        Lines that no cell explains: none
+    """, low_lines=5, max_index=3, max_edge=13)
+
+
+def a_weak_twenty_first_line_brings_no_note():
+    peaks = [f"{angle} {1 if angle == '84.355' else 100}" for angle in reversed(CORUNDUM)]
+    check("later.txt", peaks, """
+        22 lines at λ = 1.5406 Å
+        Set aside as weak: 2θ = 84.355
+          #  lattice         a/Å     b/Å      c/Å  angles/°     V/Å³    M20  missed
+          1  hexagonal R  4.7590  4.7590  12.9905  90 90 120  254.79  348.8       0
+        Lines that no cell explains: none
+    """, low_lines=5, max_index=3, max_edge=13)
+
+
+def the_most_peaks_that_a_file_may_have_are_indexed():
+    # A cube with a 20 Å edge, at the limit of 500 different peaks.
+    sums = sorted({h * h + k * k + l * l for h, k, l in itertools.product(range(25), repeat=3)})[1:501]
+    peaks = [f"{2 * math.degrees(math.asin(1.5406 * math.sqrt(n) / 40)):.2f}" for n in sums]
+    check("long.txt", peaks + peaks[:1], """
+        500 lines at λ = 1.5406 Å
+          #  lattice      a/Å      b/Å      c/Å  angles/°     V/Å³    M20  missed
+          1  cubic P  20.0000  20.0000  20.0000  90 90 90  8000.02  142.7       0
+        Lines that no cell explains: none
+    """, low_lines=3, max_index=1, max_edge=21)
+
+
+zirconia_gets_a_primitive_monoclinic_cell()
+diopside_gets_a_centered_monoclinic_cell()
+a_monoclinic_cell_stays_above_a_close_rival()
+nineteen_lines_get_no_monoclinic_cell()
+three_low_lines_give_no_monoclinic_cell()
+corundum_gets_a_rhombohedral_cell()
+intensities_change_nothing_if_none_is_weak()
+weak_noise_does_not_hide_silicon()
+noise_hides_silicon_if_nothing_is_set_aside()
+a_repeated_peak_is_only_weak_if_its_highest_intensity_is()
+a_weak_twentieth_line_brings_the_note_on_ranking()
+a_weak_twenty_first_line_brings_no_note()
+the_most_peaks_that_a_file_may_have_are_indexed()
