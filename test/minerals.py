@@ -2,9 +2,10 @@
 """Prints the reports of some known minerals with the built program, $PROGRAM."""
 import itertools
 import math
+import pathlib
 import textwrap
 
-from samples import ZIRCONIA, run_print, write_sample
+from samples import EXAMPLES, ZIRCONIA, run_print, write_sample
 
 DIOPSIDE = """
     13.697 18.891 19.941 20.172 24.263 26.655 27.608 29.922 30.263 30.93 31.609 35.041 38.327
@@ -34,18 +35,35 @@ a merit, they're ranked by how unlikely their matches are to be luck.
 A monoclinic cell needs 20 lines, and 1.3 times any other system's M20.
 Triclinic cells aren't searched.
 Trials: the first {low_lines} lines, with indices up to {max_index}.
-Limits: edges up to {max_edge} Å, lines within 0.03° of 2θ.
+Limits: edges up to {max_edge} Å, lines within {tolerance}° of 2θ.
 """
 
 
-def check(name, peaks, section, low_lines=7, max_index=2, max_edge=12, more=""):
+def check_file(
+    path, section, cells=1, low_lines=7, max_index=2, max_edge=12, tolerance=0.03, more=""
+):
     """Compares the whole report with `section`, which has what follows the sample's name."""
-    options = f"--cells 1 --low-lines {low_lines} --max-index {max_index} --max-edge {max_edge}"
-    write_sample(name, peaks)
-    result = run_print(name, *options.split(), *more.split())
-    footer = FOOTER.format(low_lines=low_lines, max_index=max_index, max_edge=max_edge)
-    expected = f"Sample: {name}{textwrap.dedent(section)}{footer}"
+    shown = dict(low_lines=low_lines, max_index=max_index, max_edge=max_edge, tolerance=tolerance)
+    options = [f"--{name.replace('_', '-')}={value}" for name, value in shown.items()]
+    result = run_print(path, f"--cells={cells}", *options, *more.split())
+    expected = f"Sample: {path.name}{textwrap.dedent(section)}{FOOTER.format(**shown)}"
     assert result.stdout == expected and not result.stderr, result.stdout
+
+
+def check(name, peaks, section, **options):
+    write_sample(name, peaks)
+    check_file(pathlib.Path(name), section, **options)
+
+
+def quartz_is_listed_above_its_settings_of_lower_symmetry():
+    check_file(EXAMPLES / "quartz.txt", """
+        26 lines at λ = 1.5406 Å
+          #  lattice            a/Å     b/Å     c/Å  angles/°     V/Å³    M20  missed
+          1  hexagonal P     4.9134  4.9134  5.4052  90 90 120  113.01  704.9       0
+          2  orthorhombic P  2.4567  4.2552  5.4052  90 90 90    56.50  678.6       0
+          3  orthorhombic C  4.9137  8.5099  5.4052  90 90 90   226.02  602.7       0
+        Lines that no cell explains: none
+    """, cells=3, low_lines=4, max_edge=9)
 
 
 def zirconia_gets_a_primitive_monoclinic_cell():
@@ -116,6 +134,22 @@ def three_low_lines_give_no_monoclinic_cell():
           41.361  2.1812
           44.797  2.0215
     """, low_lines=3)
+
+
+def zirconia_is_found_when_its_trials_are_screened_by_m20():
+    # It takes 15 low lines for twenty to be screened.
+    check("zirconia.txt", ZIRCONIA, """
+        20 lines at λ = 1.5406 Å
+          #  lattice            a/Å     b/Å     c/Å  angles/°       V/Å³    M20  missed
+          1  monoclinic P    5.1507  5.2114  5.3175  90 99.23 90  140.89  203.0       0
+          2  monoclinic P    3.7183  3.3960  5.2207  90 96.05 90   65.55    5.2      15
+          3  orthorhombic P  2.8069  7.0017  7.3946  90 90 90     145.33    3.1      13
+          4  orthorhombic P  3.0411  3.6397  4.3969  90 90 90      48.67    3.0      17
+        Cell 2 misses 2θ = 17.430, 24.437, 28.171, 34.138, 34.396, 35.281, 38.376, 38.547, 39.411, 39.946, 40.702, 41.361, 43.777, 44.797, 48.898
+        Cell 3 misses 2θ = 24.437, 31.455, 35.875, 38.376, 38.802, 39.411, 39.946, 40.702, 41.128, 41.361, 43.777, 44.797, 48.898
+        Cell 4 misses 2θ = 17.430, 24.050, 28.171, 31.455, 34.138, 34.396, 35.281, 38.376, 38.802, 39.411, 39.946, 40.702, 41.128, 41.361, 43.777, 44.797, 48.898
+        Lines that no cell explains: none
+    """, cells=2, low_lines=15, max_index=1)
 
 
 def corundum_gets_a_rhombohedral_cell():
@@ -210,9 +244,59 @@ def a_weak_twenty_first_line_brings_no_note():
     """, low_lines=5, max_index=3, max_edge=13)
 
 
+def the_largest_number_of_cells_lists_them_all():
+    check("silicon.txt", ["28.442", "47.303", "56.122", "69.130", "76.377"], """
+        5 lines at λ = 1.5406 Å
+        No merit: M20 needs 20 lines, and this sample has 5.
+           #  lattice            a/Å     b/Å     c/Å  angles/°    V/Å³  M20  missed
+           1  tetragonal P    1.9201  1.9201  3.1356  90 90 90   11.56    -       0
+           2  tetragonal P    2.7155  2.7155  3.1356  90 90 90   23.12    -       0
+           3  orthorhombic P  1.9201  1.9201  3.1356  90 90 90   11.56    -       0
+           4  orthorhombic P  1.6375  2.4288  3.1356  90 90 90   12.47    -       0
+           5  hexagonal P     2.2172  2.2172  3.1356  90 90 120  13.35    -       2
+           6  hexagonal P     3.6207  3.6207  1.9201  90 90 120  21.80    -       2
+           7  tetragonal P    3.1356  3.1356  1.9201  90 90 90   18.88    -       2
+           8  orthorhombic P  1.6375  1.9201  3.1356  90 90 90    9.86    -       1
+           9  tetragonal P    3.1356  3.1356  2.4288  90 90 90   23.88    -       2
+          10  orthorhombic P  1.9201  2.4288  3.1356  90 90 90   14.62    -       1
+          11  hexagonal P     3.8403  3.8403  3.1356  90 90 120  40.05    -       2
+          12  orthorhombic P  2.2172  2.4288  3.1356  90 90 90   16.89    -       2
+          13  orthorhombic P  1.9201  3.1356  3.1357  90 90 90   18.88    -       2
+          14  orthorhombic P  2.4288  3.1356  3.1357  90 90 90   23.88    -       2
+        Cell 5 misses 2θ = 69.130, 76.377
+        Cell 6 misses 2θ = 69.130, 76.377
+        Cell 7 misses 2θ = 69.130, 76.377
+        Cell 8 misses 2θ = 69.130
+        Cell 9 misses 2θ = 69.130, 76.377
+        Cell 10 misses 2θ = 76.377
+        Cell 11 misses 2θ = 69.130, 76.377
+        Cell 12 misses 2θ = 69.130, 76.377
+        Cell 13 misses 2θ = 69.130, 76.377
+        Cell 14 misses 2θ = 69.130, 76.377
+        Lines that no cell explains: none
+    """, cells=2**63 - 1, low_lines=3, max_index=1, max_edge=4)
+
+
+def an_untidy_export_of_silicon_gets_its_cell():
+    lines = [
+        "\ufeff# silicon standard", "Submitter: ann@LAB.example # Ann", "88.091", "28.442 # 111",
+        "", "56.122", "47.303", "28.4420", "76.377", "69.130", "WAVELENGTH: 1.5406",
+    ]
+    path = pathlib.Path("exported.txt")
+    path.write_text("\r\n".join(lines) + "\r\n", encoding="utf-8")
+    check_file(path, """
+        6 lines at λ = 1.5406 Å
+        No merit: M20 needs 20 lines, and this sample has 6.
+          #  lattice     a/Å     b/Å     c/Å  angles/°    V/Å³  M20  missed
+          1  cubic F  5.4299  5.4299  5.4299  90 90 90  160.09    -       0
+        Lines that no cell explains: none
+    """, max_index=3, max_edge=6, tolerance=0.08)
+
+
 def the_most_peaks_that_a_file_may_have_are_indexed():
     # A cube with a 20 Å edge, at the limit of 500 different peaks.
-    sums = sorted({h * h + k * k + l * l for h, k, l in itertools.product(range(25), repeat=3)})[1:501]
+    indices = itertools.product(range(25), repeat=3)
+    sums = sorted({h * h + k * k + l * l for h, k, l in indices})[1:501]
     peaks = [f"{2 * math.degrees(math.asin(1.5406 * math.sqrt(n) / 40)):.2f}" for n in sums]
     check("long.txt", peaks + peaks[:1], """
         500 lines at λ = 1.5406 Å
@@ -222,11 +306,13 @@ def the_most_peaks_that_a_file_may_have_are_indexed():
     """, low_lines=3, max_index=1, max_edge=21)
 
 
+quartz_is_listed_above_its_settings_of_lower_symmetry()
 zirconia_gets_a_primitive_monoclinic_cell()
 diopside_gets_a_centered_monoclinic_cell()
 a_monoclinic_cell_stays_above_a_close_rival()
 nineteen_lines_get_no_monoclinic_cell()
 three_low_lines_give_no_monoclinic_cell()
+zirconia_is_found_when_its_trials_are_screened_by_m20()
 corundum_gets_a_rhombohedral_cell()
 intensities_change_nothing_if_none_is_weak()
 weak_noise_does_not_hide_silicon()
@@ -234,4 +320,6 @@ noise_hides_silicon_if_nothing_is_set_aside()
 a_repeated_peak_is_only_weak_if_its_highest_intensity_is()
 a_weak_twentieth_line_brings_the_note_on_ranking()
 a_weak_twenty_first_line_brings_no_note()
+the_largest_number_of_cells_lists_them_all()
+an_untidy_export_of_silicon_gets_its_cell()
 the_most_peaks_that_a_file_may_have_are_indexed()

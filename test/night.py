@@ -10,9 +10,8 @@ import subprocess
 import threading
 import time
 
-from samples import ZIRCONIA, run_print, write_sample
+from samples import EXAMPLES, ZIRCONIA, run_print, write_sample
 
-EXAMPLES = pathlib.Path(__file__).resolve().parent.parent / "examples" / "queue"
 mails = []
 refused = set()
 kill_on_greeting = {}  # The process to kill at the connection after this many mails.

@@ -3,6 +3,7 @@ import os
 import pathlib
 import subprocess
 
+EXAMPLES = pathlib.Path(__file__).resolve().parent.parent / "examples" / "queue"
 COPPER = 1.5406
 
 ZIRCONIA = """

@@ -19,6 +19,15 @@ test "a file with no submitter holds nobody up, and is reported once it's mended
   })
 }
 
+test "a night whose only file has no submitter mails nothing" with scenarios {
+  with_queue([("q/nobody.txt", "wavelength: 1.5406\n28.442\n")], () => {
+    since = checkpoint()
+    warning = "pending/2027-03-01/nobody.txt isn't reported: it has no submitter line"
+    expect run_night() == CommandResult { exit_code: 1, stderr: "nightly-index: {warning}\n" }
+    expect since.outgoing_calls("MAIL").is_empty()
+  })
+}
+
 test "a sample that's dropped straight into pending/ isn't passed over in silence" with scenarios {
   with_queue([("q/pending/a1", "submitter: ann@lab.example")], () => {
     result = run_night()

@@ -15,21 +15,53 @@ test "--print writes the text that the sample would be mailed" with scenarios {
   })
 }
 
+const default_footer = """
+  Cells are ranked by de Wolff's M20, and one below 10 is doubtful. Without
+  a merit, they're ranked by how unlikely their matches are to be luck.
+  A monoclinic cell needs 20 lines, and 1.3 times any other system's M20.
+  Triclinic cells aren't searched.
+  Trials: the first 7 lines, with indices up to 3.
+  Limits: edges up to 30 Å, lines within 0.03° of 2θ.
+
+  """
+
 test "--print explains a mistake, under the file's name without its folders" with scenarios {
-  with_queue([("queue/forgot.txt", "submitter: ann@lab.example\n28.442\n47.303\n56.122\n")], () => {
-    expect run_command("--print queue/forgot.txt") == CommandResult {
+  (body, reason) = each(
+    ("28.442\n47.303\n56.122\n", "the file has no wavelength line"),
+    (
+      "wavelength: 1.5406\n28.442\nwavelength: 1.5406\n47.303\n181\n",
+      "line 4 gives a second wavelength",
+    ),
+  )
+
+  with_queue([("queue/wrong.txt", "submitter: ann@lab.example\n{body}")], () => {
+    expect run_command("--print queue/wrong.txt") == CommandResult {
       stdout: """
-        Sample: forgot.txt
+        Sample: wrong.txt
         No merit: M20 needs 20 lines, from a file with no mistakes.
-        Not indexed: the file has no wavelength line.
+        Not indexed: {reason}.
 
-        Cells are ranked by de Wolff's M20, and one below 10 is doubtful. Without
-        a merit, they're ranked by how unlikely their matches are to be luck.
-        A monoclinic cell needs 20 lines, and 1.3 times any other system's M20.
-        Triclinic cells aren't searched.
-        Trials: the first 7 lines, with indices up to 3.
-        Limits: edges up to 30 Å, lines within 0.03° of 2θ.
+        {default_footer}
+        """,
+    }
+  })
+}
 
+test "--print lists the lines of a sample that's too short for any cell" with scenarios {
+  file = "submitter: ann@lab.example\nwavelength: 1.5406\n28.442\n47.303\n"
+  with_queue([("two.txt", file)], () => {
+    expect run_command("--print two.txt") == CommandResult {
+      stdout: """
+        Sample: two.txt
+        2 lines at λ = 1.5406 Å
+        No merit: M20 needs 20 lines, and this sample has 2.
+        No cell was found.
+        Lines that no cell explains:
+            2θ/°     d/Å
+          28.442  3.1356
+          47.303  1.9201
+
+        {default_footer}
         """,
     }
   })
@@ -41,11 +73,16 @@ test "--print says why a file has no report" with scenarios {
     ("q", `"q": it's a folder`),
     ("q/nobody", "q/nobody would be mailed to nobody: it has no submitter line"),
     ("q/two", "q/two would be mailed to nobody: it names two different submitters"),
+    ("q/shared", "q/shared would be mailed to nobody: it names two different submitters"),
   )
 
   files: [(Str, [u8])] = [
     ("q/nobody", "wavelength: 1.5406\n28.442\n"),
     ("q/two", "submitter: ann@lab.example\nsubmitter: bo@lab.example"),
+    (
+      "q/shared",
+      "submitter: ann@lab.example\nwavelength: 1.5406\nsubmitter: Ann@lab.example\n28.442\n",
+    ),
   ]
 
   with_queue(files, () => {
