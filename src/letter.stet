@@ -3,13 +3,13 @@ import printf
 import smtp
 import unicode
 import ./draft { Draft, are_details, is_landmark, outline }
+import ./indexing { Indexing, Settings }
 import ./merit
 import ./pattern { Line, Pattern, Percent }
 import ./ranking { Candidate }
 import ./refine
 import ./report { Report }
 import ./sample { Sample }
-import ./search { Indexing, Settings }
 
 // What came of searching one pattern.
 pub type Outcome = indexed(Indexing) | monoclinic_stopped(Indexing) | not_indexed(reason: Text)

@@ -5,6 +5,7 @@ import io
 import settings
 import system
 import zone
+import ./indexing { Settings }
 import ./monoclinic
 import ./nightly { Lab }
 import ./pattern { Percent }
@@ -83,7 +84,7 @@ Options is cli.Cli {
   max_edge as "--max-edge ANGSTROMS"
 }
 
-spec fn is_as_given(used: search.Settings, options: Options) -> Bool {
+spec fn is_as_given(used: Settings, options: Options) -> Bool {
   used.max_index == options.max_index
     and used.low_lines == options.low_lines
     and used.cell_count == options.cells
@@ -92,8 +93,8 @@ spec fn is_as_given(used: search.Settings, options: Options) -> Bool {
     and used.weak == options.weak
 }
 
-fn Options.search_settings(self) -> search.Settings {
-  search.Settings {
+fn Options.search_settings(self) -> Settings {
+  Settings {
     max_index: @max_index,
     low_lines: @low_lines,
     cell_count: @cells,

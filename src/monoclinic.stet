@@ -1,12 +1,13 @@
 // Looks for a pattern's monoclinic cells, and lists them above the other systems'.
 import cores
 import ./cell { Cell }
+import ./indexing { Indexing, Settings }
 import ./merit
 import ./pattern { Pattern }
 import ./quartets { Quartet }
 import ./ranking { Candidate }
 import ./refine
-import ./search { Indexing, Settings }
+import ./search
 
 // A quartet gives thousands of trials, and only this many are refined.
 const shortlist_size = 100
@@ -154,7 +155,7 @@ pub fn index(pattern: Pattern, others: [Candidate], settings: Settings) -> Index
 
   claim if ranking.is_best_first(others) { ranking.is_best_first(result.cells) }
   claim identical(result.pattern, pattern)
-  claim search.accounts_for_lines(result, settings.criteria.tolerance)
+  claim indexing.accounts_for_lines(result, settings.criteria.tolerance)
 
   // No trial has a weak line, even one that isn't listed.
   claim before quartets.all(source, _) {

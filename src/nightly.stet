@@ -7,6 +7,7 @@ import tasks
 import time
 import xxh
 import ./draft
+import ./indexing { Settings }
 import ./letter { Outcome }
 import ./merit
 import ./monoclinic
@@ -17,16 +18,11 @@ import ./report { Report }
 import ./search
 
 // `time_limit` is the CPU time that each of a sample's two searches may take.
-pub data Lab { relay: Relay, sender: smtp.Address, settings: search.Settings, time_limit: Duration }
+pub data Lab { relay: Relay, sender: smtp.Address, settings: Settings, time_limit: Duration }
 
 // A sample that stopped the run would stop every restart too. So each search runs apart, and under
 // a limit.
-pub fn analyze(
-  name: Str,
-  pattern: Pattern,
-  settings: search.Settings,
-  time_limit: Duration,
-) -> Outcome {
+pub fn analyze(name: Str, pattern: Pattern, settings: Settings, time_limit: Duration) -> Outcome {
   // Whatever becomes of the monoclinic search, the sample keeps the other systems' cells.
   claim if result is :not_indexed(_) { monoclinic.index never called }
   claim if result is :indexed(all) {

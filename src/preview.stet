@@ -1,13 +1,13 @@
 // Prints one sample's report, in place of a night's run.
 import io
 import system
+import ./indexing { Settings }
 import ./letter
 import ./nightly
 import ./sample { Sample, Unowned, max_file_bytes }
-import ./search
 
 // Returns the exit code. It takes no lock, so the file may be in a queue that a run has.
-pub fn print(path: Path, settings: search.Settings, time_limit: Duration) -> u8 {
+pub fn print(path: Path, settings: Settings, time_limit: Duration) -> u8 {
   // Printing mails nothing and changes no file.
   claim never uses network
   claim never uses files except [files.read]

@@ -1,48 +1,13 @@
-// Indexes one pattern from its triples: forms every trial cell, refines each, and keeps the best.
+// The search from triples, for every system but the monoclinic. It forms every trial cell, refines
+// each, and keeps the best.
 import cores
 import ./cell { Cell }
+import ./indexing { Indexing, Settings }
 import ./lattice { Lattice }
-import ./pattern { Line, Pattern, Percent }
+import ./pattern { Pattern }
 import ./ranking { Candidate }
-import ./refine { Criteria }
+import ./refine
 import ./trials { Triple }
-
-// A line is set aside if its intensity is below `weak` percent of the highest.
-pub data Settings {
-  max_index: Size,
-  low_lines: Size,
-  cell_count: Int,
-  criteria: Criteria,
-  weak: Percent,
-}
-
-// `unexplained` has the lines that none of `cells` indexes.
-pub data Indexing { pattern: Pattern, cells: List<Candidate>, unexplained: List<Line> }
-
-// A line is only called unexplained if it's the pattern's, and none of the listed cells indexes it.
-// And no line goes unmentioned: it's called unexplained, or a listed cell indexes it.
-pub spec fn accounts_for_lines(indexing: Indexing, tolerance: F64) -> Bool {
-  (every line in indexing.unexplained {
-    every candidate in indexing.cells { not refine.indexes(candidate.cell, line, tolerance) }
-  })
-    and (every listed in indexing.unexplained {
-      any line in indexing.pattern.lines { identical(listed, line) }
-    })
-    and every line in indexing.pattern.lines {
-      (any listed in indexing.unexplained { identical(listed, line) })
-        or any candidate in indexing.cells { refine.indexes(candidate.cell, line, tolerance) }
-    }
-}
-
-pub fn Indexing.new(pattern: Pattern, take cells: List<Candidate>, tolerance: F64) -> Indexing {
-  claim accounts_for_lines(result, tolerance)
-
-  unexplained = pattern.lines.filter(line => {
-    not cells.any(candidate => refine.indexes(candidate.cell, line, tolerance))
-  })
-
-  Indexing { pattern, cells, unexplained }
-}
 
 // A triple can give millions of cells, so the losers are dropped after each batch of this many.
 pub const batch_size = 1000
@@ -104,7 +69,7 @@ pub fn index(pattern: Pattern, settings: Settings) -> Indexing {
 
   claim every candidate in result.cells { candidate.cell.lattice.system is not :monoclinic }
   claim identical(result.pattern, pattern)
-  claim accounts_for_lines(result, settings.criteria.tolerance)
+  claim indexing.accounts_for_lines(result, settings.criteria.tolerance)
 
   // No trial has a weak line, even one that isn't listed.
   claim before trials.triples(source, _) {

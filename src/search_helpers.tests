@@ -1,8 +1,8 @@
 // What the tests of the two searches share.
 import ./crystals { Crystal }
+import ./indexing { Indexing, Settings }
 import ./pattern { Percent, TwoTheta }
 import ./refine { Criteria }
-import ./search { Indexing, Settings }
 
 // The defaults keep a search small enough for a test.
 pub fn settings(
