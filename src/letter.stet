@@ -2,6 +2,7 @@
 import printf
 import smtp
 import unicode
+import ./analysis { Outcome }
 import ./draft { Draft, are_details, is_landmark, outline }
 import ./indexing { Indexing, Settings }
 import ./merit
@@ -10,9 +11,6 @@ import ./ranking { Candidate }
 import ./refine
 import ./report { Report }
 import ./sample { Sample }
-
-// What came of searching one pattern.
-pub type Outcome = indexed(Indexing) | monoclinic_stopped(Indexing) | not_indexed(reason: Text)
 
 // These two are for the claims, which can only use a call that may not return if it's optional.
 fn shown_name(sample: Sample) -> Text? { printf.replace_control_chars(sample.name) }

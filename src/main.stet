@@ -5,6 +5,7 @@ import io
 import settings
 import system
 import zone
+import ./analysis
 import ./indexing { Settings }
 import ./monoclinic
 import ./nightly { Lab }
@@ -47,7 +48,7 @@ claim before monoclinic.index(_, _, used) {
   any cli.read<Options>(_, _, _, _, _) returned options { is_as_given(used, options) }
 }
 
-claim before nightly.analyze(_, _, _, time_limit) {
+claim before analysis.analyze(_, _, _, time_limit) {
   any cli.read<Options>(_, _, _, _, _) returned options { time_limit == options.time_limit }
 }
 

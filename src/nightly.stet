@@ -1,64 +1,22 @@
 // One run over the queue.
-import io
 import json
 import printf
 import smtp
-import tasks
 import time
 import xxh
+import ./analysis
 import ./draft
 import ./indexing { Settings }
-import ./letter { Outcome }
-import ./merit
+import ./letter
 import ./monoclinic
-import ./pattern { Pattern }
 import ./queue { Queue, Skipped }
 import ./relay { NotSent, Relay }
 import ./report { Report }
 import ./search
+import ./warning { warn }
 
 // `time_limit` is the CPU time that each of a sample's two searches may take.
 pub data Lab { relay: Relay, sender: smtp.Address, settings: Settings, time_limit: Duration }
-
-// A sample that stopped the run would stop every restart too. So each search runs apart, and under
-// a limit.
-pub fn analyze(name: Str, pattern: Pattern, settings: Settings, time_limit: Duration) -> Outcome {
-  // Whatever becomes of the monoclinic search, the sample keeps the other systems' cells.
-  claim if result is :not_indexed(_) { monoclinic.index never called }
-  claim if result is :indexed(all) {
-    any search.index(_, _) returned others { monoclinic.only_adds_to(all.cells, others.cells) }
-  }
-
-  claim if result is :monoclinic_stopped(kept) {
-    any search.index(_, _) returned others { identical(kept, others) }
-  }
-
-  // It has to beat those cells, on the same pattern.
-  claim before monoclinic.index(searched, cells, _) {
-    identical(searched, pattern)
-      and any search.index(_, _) returned others { identical(cells, others.cells) }
-  }
-
-  limits = tasks.Limits { cpu: :total(time_limit) }
-  others = tasks.isolated(limits, f: () => search.index(pattern, settings)) catch stop {
-    warn("the search of {name} was stopped, and its report will say so")
-    return :not_indexed(
-      if stop.reason is :cpu {
-        "searching its {pattern.lines.size} lines took more than {time_limit} of CPU time"
-      } else {
-        "the search was stopped ({stop.reason})"
-      }
-    )
-  }
-
-  if pattern.lines.size < merit.lines_needed { return :indexed(others) }
-  all = tasks.isolated(limits, f: () => monoclinic.index(pattern, others.cells, settings)) catch _ {
-    warn("the monoclinic search of {name} was stopped, and its report will say so")
-    return :monoclinic_stopped(others)
-  }
-
-  :indexed(all)
-}
 
 // A report that's sent again has the same id, so that a mail program can tell that it's a repeat.
 // The same files can give other results, so the id comes from the text.
@@ -95,14 +53,10 @@ pub fn deliver(lab: Lab, night: Str, report: Report) {
   claim if succeeds { Relay.send returned _ }
 
   mail = letter.compose(report, night, lab.sender, lab.settings, (sample, pattern) => {
-    analyze(sample.name, pattern, lab.settings, lab.time_limit)
+    analysis.analyze(sample.name, pattern, lab.settings, lab.time_limit)
   })
 
   lab.relay.send(mail, message_id(night, report.submitter, mail.text))
-}
-
-fn warn(message: Str) {
-  io.print_error("nightly-index: {printf.replace_control_chars(message)}")
 }
 
 // Returns whether the report was sent.

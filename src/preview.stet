@@ -1,9 +1,9 @@
 // Prints one sample's report, in place of a night's run.
 import io
 import system
+import ./analysis
 import ./indexing { Settings }
 import ./letter
-import ./nightly
 import ./sample { Sample, Unowned, max_file_bytes }
 
 // Returns the exit code. It takes no lock, so the file may be in a queue that a run has.
@@ -25,7 +25,7 @@ pub fn print(path: Path, settings: Settings, time_limit: Duration) -> u8 {
   }
 
   text = letter.body([sample], settings, (_, pattern) => {
-    nightly.analyze(sample.name, pattern, settings, time_limit)
+    analysis.analyze(sample.name, pattern, settings, time_limit)
   })
 
   io.write_stdout(text) catch e { return io.report(1, "nightly-index: output was lost: {e}") }
