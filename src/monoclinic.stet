@@ -7,7 +7,6 @@ import ./pattern { Pattern }
 import ./quartets { Quartet }
 import ./ranking { Candidate }
 import ./refine
-import ./search
 
 // A quartet gives thousands of trials, and only this many are refined.
 const shortlist_size = 100
@@ -35,10 +34,8 @@ fn shortlist(quartet: Quartet, first_lines: Pattern, settings: Settings) -> List
 
     invariant every trial in found { trial.cell.lattice.system is :monoclinic }
 
-    found.push(Candidate.new(cell, first_lines, criteria.tolerance))
-    if found.size - search.batch_size >= shortlist_size {
-      found = ranking.best(found, shortlist_size)
-    }
+    screened = Candidate.new(cell, first_lines, criteria.tolerance)
+    ranking.add_contender(edit found, screened, shortlist_size)
   })
 
   ranking.best(found, shortlist_size)

@@ -1,5 +1,6 @@
 import ./crystals { Crystal, Edge, copper, with_weak }
 import ./pattern { TwoTheta }
+import ./search
 import ./search_helpers { CellCount, Strays, check_unexplained, settings, stray_angles }
 
 // Its first lines are 001, 010, 100, 011 and 10-1.
@@ -74,7 +75,7 @@ test "the true cell outlasts the batches of a quartet that gives many trials" {
   wide = settings(2, low_lines: 4, cell_count: 2, max_edge: 30.0)
   var count = 0
   quartets.each_trial(quartets.all(pattern, 4)[0], 2, 30.0, _ => count += 1)
-  expect count > search.batch_size + shortlist_size
+  expect count > ranking.batch_size + shortlist_size
   expect index(pattern, [], wide).cells[0].cell.is_same_as(primitive.cell())
 }
 

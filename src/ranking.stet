@@ -112,3 +112,19 @@ pub fn best(candidates: [Candidate], count: Int) -> List<Candidate> {
 
   kept
 }
+
+// A triple can give millions of cells, so the losers are dropped after each batch of this many.
+pub const batch_size = 1000
+
+// Adds a candidate to a list of which only the best `count` will be wanted. The list isn't kept in
+// order, so it still has to go through `best` at the end.
+pub fn add_contender(edit contenders: List<Candidate>, candidate: Candidate, count: Int) {
+  claim every kept in contenders {
+    identical(kept, candidate) or any earlier in old contenders { identical(kept, earlier) }
+  }
+
+  contenders.push(candidate)
+
+  // `--cells` may be the largest Int, so `count + batch_size` could overflow.
+  if contenders.size - batch_size >= count { contenders = best(contenders, count) }
+}

@@ -16,6 +16,17 @@ test "the highest merits are kept, each cell at its best" {
   expect best([], 9).is_empty()
 }
 
+test "losers are dropped after a batch, unless every cell is wanted" {
+  (count, left) = each((1, 1), (Int.max_value(), batch_size + 1))
+  winner = candidate(6000, :merit(90.0))
+  var contenders: List<Candidate> = [winner]
+  for _ in 0..batch_size {
+    add_contender(edit contenders, candidate(4000, :merit(3.0)), count)
+  }
+
+  expect contenders.size == left and contenders[0] == winner
+}
+
 test "a tie goes to the higher symmetry" {
   cube = candidate(5000, :merit(20.0))
   expect best([candidate(5000, :merit(20.0), :tetragonal_p), cube], 1) == [cube]

@@ -9,9 +9,6 @@ import ./ranking { Candidate }
 import ./refine
 import ./trials { Triple }
 
-// A triple can give millions of cells, so the losers are dropped after each batch of this many.
-pub const batch_size = 1000
-
 // The cell is one of the triple's trials, refined against all of `strong`'s lines and no others.
 spec fn is_refined_trial(cell: Cell, triple: Triple, strong: Pattern, settings: Settings) -> Bool {
   any trial: Cell {
@@ -44,10 +41,8 @@ fn best_from_triple(
       }
 
       cell = refine.refine(trial, strong.lines, criteria) else return
-      found.push(Candidate.new(cell, pattern, criteria.tolerance))
-      if found.size - batch_size >= settings.cell_count {
-        found = ranking.best(found, settings.cell_count)
-      }
+      refined = Candidate.new(cell, pattern, criteria.tolerance)
+      ranking.add_contender(edit found, refined, settings.cell_count)
     })
   }
 

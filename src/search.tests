@@ -143,7 +143,7 @@ test "the last triple is tried too" {
 test "the best cell outlasts the batches of a triple that gives many" {
   pattern = Crystal.new(:cubic_p, 6000, 6000, 6000).pattern(6, 0.005)
   wide = settings(3, low_lines: 3, max_edge: 30.0)
-  expect all_candidates(pattern, wide).size > batch_size + wide.cell_count
+  expect all_candidates(pattern, wide).size > ranking.batch_size + wide.cell_count
   check_best_is_first(pattern, wide)
 }
 
