@@ -3,7 +3,7 @@ import cores
 import ./cell { Cell }
 import ./indexing { Indexing, Settings }
 import ./merit
-import ./pattern { Pattern }
+import ./pattern { Pattern, Sifted }
 import ./quartets { Quartet }
 import ./ranking { Candidate }
 import ./refine
@@ -54,23 +54,20 @@ spec fn is_refined_trial(
   }
 }
 
-// `strong` is `pattern` without its weak lines. Those still count in a refined cell's merit.
-fn best_from_quartet(
-  quartet: Quartet,
-  strong: Pattern,
-  pattern: Pattern,
-  settings: Settings,
-) -> List<Candidate> {
-  claim every candidate in result { is_refined_trial(candidate.cell, quartet, strong, settings) }
-  claim every candidate in result { ranking.has_its_merit(candidate, pattern) }
+fn best_from_quartet(quartet: Quartet, sifted: Sifted, settings: Settings) -> List<Candidate> {
+  claim every candidate in result {
+    is_refined_trial(candidate.cell, quartet, sifted.strong, settings)
+  }
+
+  claim every candidate in result { ranking.has_its_merit(candidate, sifted.whole) }
   claim every candidate in result { candidate.cell.lattice.system is :monoclinic }
 
-  screened = strong.lines.first_items(settings.low_lines + extra_screening_lines)
-  first_lines = Pattern.new(pattern.wavelength, screened.map(line => line.two_theta))
+  screened = sifted.strong.lines.first_items(settings.low_lines + extra_screening_lines)
+  first_lines = Pattern.new(sifted.whole.wavelength, screened.map(line => line.two_theta))
   var found = List<Candidate>()
   for trial in shortlist(quartet, first_lines, settings) {
-    cell = refine.refine(trial.cell, strong.lines, settings.criteria) else continue
-    found.push(Candidate.new(cell, pattern, settings.criteria.tolerance))
+    cell = refine.refine(trial.cell, sifted.strong.lines, settings.criteria) else continue
+    found.push(Candidate.new(cell, sifted.whole, settings.criteria.tolerance))
   }
 
   ranking.best(found, settings.cell_count)
@@ -84,25 +81,19 @@ fn is_well_ahead(candidate: Candidate, other: Candidate) -> Bool {
     and ours >= required_lead * theirs
 }
 
-// Returns the monoclinic cells that deserve a place above `others`. `strong` is `pattern` without
-// its weak lines.
-fn best_cells(
-  strong: Pattern,
-  pattern: Pattern,
-  others: [Candidate],
-  settings: Settings,
-) -> List<Candidate> {
-  claim if pattern.lines.size < 20 { result.is_empty() }
+// Returns the monoclinic cells that deserve a place above `others`.
+fn best_cells(sifted: Sifted, others: [Candidate], settings: Settings) -> List<Candidate> {
+  claim if sifted.whole.lines.size < 20 { result.is_empty() }
   claim if settings.cell_count >= 0 { result.size <= settings.cell_count }
   claim ranking.is_best_first(result)
-  claim every candidate in result { ranking.has_its_merit(candidate, pattern) }
+  claim every candidate in result { ranking.has_its_merit(candidate, sifted.whole) }
   claim every candidate in result { candidate.cell.lattice.system is :monoclinic }
 
-  // Each cell comes from four different low lines of `strong`, and was refined against `strong`.
+  // Of the lines that aren't weak, a cell comes from four low ones, and was refined against all.
   claim every candidate in result {
     any quartet: Quartet {
-      quartets.is_from_low_lines(quartet, strong, settings.low_lines)
-        and is_refined_trial(candidate.cell, quartet, strong, settings)
+      quartets.is_from_low_lines(quartet, sifted.strong, settings.low_lines)
+        and is_refined_trial(candidate.cell, quartet, sifted.strong, settings)
     }
   }
 
@@ -119,9 +110,9 @@ fn best_cells(
     every other in others { not ranking.outranks(other, candidate) }
   }
 
-  if pattern.lines.size < merit.lines_needed { return [] }
-  all = quartets.all(strong, settings.low_lines)
-  found = cores.map(all, quartet => best_from_quartet(quartet, strong, pattern, settings))
+  if sifted.whole.lines.size < merit.lines_needed { return [] }
+  all = quartets.all(sifted.strong, settings.low_lines)
+  found = cores.map(all, quartet => best_from_quartet(quartet, sifted, settings))
   ahead = found
     .flat_map(some_cells => some_cells)
     .filter(candidate => { others.all(other => is_well_ahead(candidate, other)) })
@@ -141,10 +132,10 @@ pub spec fn only_adds_to(cells: [Candidate], others: [Candidate]) -> Bool {
 pub fn index(pattern: Pattern, others: [Candidate], settings: Settings) -> Indexing {
   claim only_adds_to(result.cells, others)
   claim if succeeds {
-    any best_cells(strong, searched, rivals, used) returned found {
+    any best_cells(searched, rivals, used) returned found {
       identical(result.cells, found + others)
-        and identical(strong, pattern.without_weak(settings.weak))
-        and identical(searched, pattern)
+        and identical(searched.strong, pattern.without_weak(settings.weak))
+        and identical(searched.whole, pattern)
         and identical(rivals, others)
         and identical(used, settings)
     }
@@ -159,6 +150,6 @@ pub fn index(pattern: Pattern, others: [Candidate], settings: Settings) -> Index
     every line in source.lines { not pattern.is_weak(line, settings.weak) }
   }
 
-  added = best_cells(pattern.without_weak(settings.weak), pattern, others, settings)
+  added = best_cells(pattern.sift(settings.weak), others, settings)
   Indexing.new(pattern, added + others, settings.criteria.tolerance)
 }

@@ -136,6 +136,16 @@ pub fn Pattern.without_weak(self, percent: Percent) -> Pattern {
   Pattern { wavelength: @wavelength, lines }
 }
 
+// A search forms and refines its cells from `strong`, which has no weak lines, and ranks them by
+// `whole`.
+pub type Sifted { pub readonly whole: Pattern, pub readonly strong: Pattern }
+
+pub fn Pattern.sift(self, percent: Percent) -> Sifted {
+  claim identical(result.whole, self) and identical(result.strong, @without_weak(percent))
+
+  Sifted { whole: self, strong: @without_weak(percent) }
+}
+
 pub fn Pattern.weak_lines(self, percent: Percent) -> List<Line> {
   claim identical(result, @lines.filter(line => @is_weak(line, percent)))
 

@@ -4,7 +4,7 @@ import cores
 import ./cell { Cell }
 import ./indexing { Indexing, Settings }
 import ./lattice { Lattice }
-import ./pattern { Pattern }
+import ./pattern { Pattern, Sifted }
 import ./ranking { Candidate }
 import ./refine
 import ./trials { Triple }
@@ -17,16 +17,13 @@ spec fn is_refined_trial(cell: Cell, triple: Triple, strong: Pattern, settings: 
   }
 }
 
-// `strong` is `pattern` without its weak lines. Those still count in a cell's merit.
-fn best_from_triple(
-  triple: Triple,
-  strong: Pattern,
-  pattern: Pattern,
-  settings: Settings,
-) -> List<Candidate> {
+fn best_from_triple(triple: Triple, sifted: Sifted, settings: Settings) -> List<Candidate> {
   claim before trials.each_trial(_, _, bound, _, _) { bound == settings.max_index }
-  claim every candidate in result { is_refined_trial(candidate.cell, triple, strong, settings) }
-  claim every candidate in result { ranking.has_its_merit(candidate, pattern) }
+  claim every candidate in result {
+    is_refined_trial(candidate.cell, triple, sifted.strong, settings)
+  }
+
+  claim every candidate in result { ranking.has_its_merit(candidate, sifted.whole) }
   claim every candidate in result { candidate.cell.lattice.system is not :monoclinic }
 
   criteria = settings.criteria
@@ -35,13 +32,13 @@ fn best_from_triple(
     if lattice.system is :monoclinic { continue }  // Three lines can't fix four parameters.
     trials.each_trial(lattice, triple, settings.max_index, criteria, trial => {
       invariant every candidate in found { candidate.cell.lattice.system is not :monoclinic }
-      invariant every candidate in found { ranking.has_its_merit(candidate, pattern) }
+      invariant every candidate in found { ranking.has_its_merit(candidate, sifted.whole) }
       invariant every candidate in found {
-        is_refined_trial(candidate.cell, triple, strong, settings)
+        is_refined_trial(candidate.cell, triple, sifted.strong, settings)
       }
 
-      cell = refine.refine(trial, strong.lines, criteria) else return
-      refined = Candidate.new(cell, pattern, criteria.tolerance)
+      cell = refine.refine(trial, sifted.strong.lines, criteria) else return
+      refined = Candidate.new(cell, sifted.whole, criteria.tolerance)
       ranking.add_contender(edit found, refined, settings.cell_count)
     })
   }
@@ -53,8 +50,7 @@ pub fn index(pattern: Pattern, settings: Settings) -> Indexing {
   claim ranking.is_best_first(result.cells)
   claim every candidate in result.cells { ranking.has_its_merit(candidate, pattern) }
 
-  // Of the lines that aren't weak, each cell comes from three low ones, and was refined against
-  // all.
+  // Of the lines that aren't weak, a cell comes from three low ones, and was refined against all.
   claim every candidate in result.cells {
     any triple: Triple {
       trials.is_from_low_lines(triple, pattern.without_weak(settings.weak), settings.low_lines)
@@ -71,16 +67,16 @@ pub fn index(pattern: Pattern, settings: Settings) -> Indexing {
     every line in source.lines { not pattern.is_weak(line, settings.weak) }
   }
 
-  strong = pattern.without_weak(settings.weak)
-  triples = trials.triples(strong, settings.low_lines)
-  found = cores.map(triples, triple => best_from_triple(triple, strong, pattern, settings))
+  sifted = pattern.sift(settings.weak)
+  triples = trials.triples(sifted.strong, settings.low_lines)
+  found = cores.map(triples, triple => best_from_triple(triple, sifted, settings))
   cells = ranking.best(found.flat_map(some_cells => some_cells), settings.cell_count)
   prove every candidate in cells { candidate.cell.lattice.system is not :monoclinic }
-  prove identical(strong, pattern.without_weak(settings.weak))
+  prove identical(sifted.strong, pattern.without_weak(settings.weak))
   prove every candidate in cells {
     any triple: Triple {
-      trials.is_from_low_lines(triple, strong, settings.low_lines)
-        and is_refined_trial(candidate.cell, triple, strong, settings)
+      trials.is_from_low_lines(triple, sifted.strong, settings.low_lines)
+        and is_refined_trial(candidate.cell, triple, sifted.strong, settings)
     }
   }
 
