@@ -18,7 +18,10 @@ const extra_screening_lines = 5
 // A fourth parameter flatters M20, so a cell has to beat the other systems' by this factor.
 const required_lead = 1.3
 
-fn shortlist(quartet: Quartet, first_lines: Pattern, settings: Settings) -> List<Candidate> {
+// Returns the trials that are worth refining. They're ranked as if the first lines that aren't weak
+// were the whole pattern: by luck, or by M20 once there are twenty, which takes `--low-lines 15`.
+// So a trial's standing only counts here, and its refined cell gets a new one.
+fn shortlist(quartet: Quartet, sifted: Sifted, settings: Settings) -> List<Candidate> {
   claim every trial in result {
     quartets.is_trial(trial.cell, quartet, settings.max_index, settings.criteria.max_edge)
   }
@@ -26,6 +29,7 @@ fn shortlist(quartet: Quartet, first_lines: Pattern, settings: Settings) -> List
   claim every trial in result { trial.cell.lattice.system is :monoclinic }
 
   criteria = settings.criteria
+  first_lines = sifted.strong.first_lines(settings.low_lines + extra_screening_lines)
   var found = List<Candidate>()
   quartets.each_trial(quartet, settings.max_index, criteria.max_edge, cell => {
     invariant every trial in found {
@@ -62,10 +66,8 @@ fn best_from_quartet(quartet: Quartet, sifted: Sifted, settings: Settings) -> Li
   claim every candidate in result { ranking.has_its_merit(candidate, sifted.whole) }
   claim every candidate in result { candidate.cell.lattice.system is :monoclinic }
 
-  screened = sifted.strong.lines.first_items(settings.low_lines + extra_screening_lines)
-  first_lines = Pattern.new(sifted.whole.wavelength, screened.map(line => line.two_theta))
   var found = List<Candidate>()
-  for trial in shortlist(quartet, first_lines, settings) {
+  for trial in shortlist(quartet, sifted, settings) {
     cell = refine.refine(trial.cell, sifted.strong.lines, settings.criteria) else continue
     found.push(Candidate.new(cell, sifted.whole, settings.criteria.tolerance))
   }

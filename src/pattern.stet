@@ -100,6 +100,11 @@ pub fn Pattern.new(wavelength: Wavelength, positions: [TwoTheta]) -> Pattern {
   Pattern.of_peaks(wavelength, positions.map(two_theta => Peak { two_theta, intensity: 0.0 }))
 }
 
+// Returns the pattern of its first `count` lines, or of them all if it has fewer.
+pub fn Pattern.first_lines(self, count: Size) -> Pattern {
+  Pattern { wavelength: @wavelength, lines: @lines.first_items(count) }
+}
+
 // Decimals are rounded as they're read, which mustn't put 0.7 below 2% of 35.
 const rounding_allowance = 4.0 * F64.epsilon()
 

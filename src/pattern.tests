@@ -46,3 +46,9 @@ test "rounding doesn't make a peak weak" {
   expect kept([0.29, 1.0], 29.0).size == 2
   expect kept([7.0, 100.0], 7.0).size == 2
 }
+
+test "a pattern's first lines are its lowest, and there may be fewer than were asked for" {
+  pattern = Pattern.new(1.5406, [30.0, 10.0, 20.0])
+  expect pattern.first_lines(2) == Pattern.new(1.5406, [10.0, 20.0])
+  expect pattern.first_lines(4) == pattern
+}
