@@ -3,7 +3,7 @@
 import ./cell { Cell }
 import ./form { Form }
 import ./lattice { Lattice }
-import ./pattern { Pattern, Peak, TwoTheta }
+import ./pattern { Pattern, Peak, TwoTheta, Wavelength }
 
 pub const copper = 1.5406
 
@@ -111,14 +111,19 @@ pub fn Crystal.positions(self, count: Size, error: F64) -> List<TwoTheta> {
   List.filled_by(values.size, i => two_theta(values[i]) + error * F64((i * 7 + 3) % 11 - 5) / 5.0)
 }
 
+// Returns the pattern of a file that has these positions, and no intensities.
+pub fn pattern_of(positions: [TwoTheta], wavelength: Wavelength = copper) -> Pattern {
+  Pattern.new(wavelength, positions.map(angle => Peak { two_theta: angle, intensity: 0.0 }))
+}
+
 pub fn Crystal.pattern(self, count: Size, error: F64) -> Pattern {
-  Pattern.new(copper, @positions(count, error))
+  pattern_of(@positions(count, error))
 }
 
 // The `weak` peaks get a hundredth of the intensity of the `strong` ones.
 pub fn with_weak(strong: [TwoTheta], weak: [TwoTheta]) -> Pattern {
   faint = weak.map(angle => Peak { two_theta: angle, intensity: 1.0 })
-  Pattern.of_peaks(copper, faint + strong.map(angle => Peak { two_theta: angle, intensity: 100.0 }))
+  Pattern.new(copper, faint + strong.map(angle => Peak { two_theta: angle, intensity: 100.0 }))
 }
 
 // Returns the crystal that has this cell's lattice, edges and β.

@@ -1,4 +1,4 @@
-import ./crystals { Crystal, copper }
+import ./crystals { Crystal, copper, pattern_of }
 import ./pattern { TwoTheta }
 import ./ranking { Standing }
 import ./refine { Criteria }
@@ -126,7 +126,7 @@ test "a sample with nineteen lines is told that it has no merit" {
 }
 
 test "a sample with no lines is told so" {
-  empty = Indexing { pattern: Pattern.new(copper, []), cells: [], unexplained: [] }
+  empty = Indexing { pattern: pattern_of([]), cells: [], unexplained: [] }
   expect section_text(sample_named("s"), (_, _) => :indexed(empty)) == """
     Sample: s
     0 lines at λ = 1.5406 Å

@@ -1,11 +1,11 @@
-import ./crystals { Crystal, copper, two_theta }
+import ./crystals { Crystal, pattern_of, two_theta }
 
 const cube = Crystal.new(:cubic_p, 10_000, 10_000, 10_000)
 
 // The cube's lines are at Q = 0.01 n, for every n up to 22 but 7 and 15.
 fn cube_with_errors(error_at: fn(Int) -> F64) -> Pattern {
   values = cube.q_values(0.3)
-  Pattern.new(copper, List.filled_by(values.size, i => two_theta(values[i] + error_at(i))))
+  pattern_of(List.filled_by(values.size, i => two_theta(values[i] + error_at(i))))
 }
 
 fn merit_of(pattern: Pattern) -> F64 { m20(cube.cell(), pattern) else panic("it has 20 lines") }
@@ -28,7 +28,7 @@ test "each of the first twenty lines counts, and no other" {
 }
 
 test "an impurity among the first twenty takes a place, and lowers the merit" {
-  pattern = Pattern.new(copper, cube.positions(25, 0.0) + [two_theta(0.014)])
+  pattern = pattern_of(cube.positions(25, 0.0) + [two_theta(0.014)])
   expect merit_of(pattern).is_near(0.21 / (2.0 * (0.004 / 20.0) * 19.0), 1e-6)
 }
 

@@ -1,4 +1,4 @@
-import ./crystals { Crystal, Edge, copper, with_weak }
+import ./crystals { Crystal, Edge, pattern_of, with_weak }
 import ./pattern { TwoTheta }
 import ./search
 import ./search_helpers { CellCount, Strays, check_unexplained, settings, stray_angles }
@@ -57,7 +57,7 @@ test "a crystal of higher symmetry gets no monoclinic cell" {
 }
 
 test "an impurity among the low lines is unexplained, and doesn't hide the cell" {
-  pattern = Pattern.new(copper, primitive.positions(22, 0.005) + [10.7])
+  pattern = pattern_of(primitive.positions(22, 0.005) + [10.7])
   indexing = index(pattern, [], settings(1, low_lines: 6, cell_count: 1))
   expect indexing.cells[0].cell.is_same_as(primitive.cell())
   expect indexing.unexplained.map(line => line.two_theta) == [10.7]
@@ -66,12 +66,12 @@ test "an impurity among the low lines is unexplained, and doesn't hide the cell"
 test "the last line pulls on a monoclinic cell" {
   var positions = primitive.positions(41, 0.0)
   positions[40] += 0.02
-  cells = index(Pattern.new(copper, positions), [], small).cells
+  cells = index(pattern_of(positions), [], small).cells
   expect 1e-4 < primitive.cell().volume() - cells[0].cell.volume() < 0.5
 }
 
 test "the true cell outlasts the batches of a quartet that gives many trials" {
-  pattern = Pattern.new(copper, primitive.positions(22, 0.005)[1..])
+  pattern = pattern_of(primitive.positions(22, 0.005)[1..])
   wide = settings(2, low_lines: 4, cell_count: 2, max_edge: 30.0)
   var count = 0
   quartets.each_trial(quartets.all(pattern, 4)[0], 2, 30.0, _ => count += 1)
@@ -89,7 +89,7 @@ test "the list is the other cells, below monoclinic ones that the textbook puts 
   cell_count: CellCount,
 ) {
   crystal = Crystal.new(:monoclinic_p, edges[0], edges[1], edges[2], beta)
-  pattern = Pattern.new(copper, crystal.positions(21, 0.01) + stray_angles(strays))
+  pattern = pattern_of(crystal.positions(21, 0.01) + stray_angles(strays))
   angles = pattern.lines.map(line => line.two_theta)
   others = search.index(pattern, Settings { ..small, cell_count }).cells
   indexing = index(pattern, others, Settings { ..small, cell_count })
@@ -128,7 +128,7 @@ test "weak peaks don't crowd the others out of the screening of trials" {
   noise: List<TwoTheta> = List.filled_by(12, i => 2.0 + F64(i) / 2.0)
   strong = primitive.positions(22, 0.005)[1..]
   wide = settings(2, low_lines: 4, cell_count: 999, max_edge: 30.0)
-  alone = index(Pattern.new(copper, strong), [], wide).cells
+  alone = index(pattern_of(strong), [], wide).cells
   cells = index(with_weak(strong, noise), [], wide).cells
   expect cells.any(found => found.cell.is_same_as(primitive.cell()))
   expect cells.all(found => alone.any(other => other.cell.is_same_as(found.cell)))

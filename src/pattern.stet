@@ -60,7 +60,7 @@ pub type Pattern { pub readonly wavelength: Wavelength, pub readonly lines: List
   }
 
 // The peaks may come in any order. A position that's repeated is a single line.
-pub fn Pattern.of_peaks(wavelength: Wavelength, peaks: [Peak]) -> Pattern {
+pub fn Pattern.new(wavelength: Wavelength, peaks: [Peak]) -> Pattern {
   // No peak is lost, and none is made up. A line has the highest intensity at its position.
   claim every peak in peaks {
     any line in result.lines {
@@ -94,10 +94,6 @@ pub fn Pattern.of_peaks(wavelength: Wavelength, peaks: [Peak]) -> Pattern {
   }
 
   Pattern { wavelength, lines }
-}
-
-pub fn Pattern.new(wavelength: Wavelength, positions: [TwoTheta]) -> Pattern {
-  Pattern.of_peaks(wavelength, positions.map(two_theta => Peak { two_theta, intensity: 0.0 }))
 }
 
 // Returns the pattern of its first `count` lines, or of them all if it has fewer.
@@ -179,9 +175,4 @@ test "the tolerance is in degrees, at any angle" {
   line = Line.new(1.5406, angle)
   expect line.window(0.03).has(Line.new(1.5406, angle + side * 0.029).q)
   expect not line.window(0.03).has(Line.new(1.5406, angle + side * 0.031).q)
-}
-
-test "positions are sorted, and a repeat is one line" {
-  pattern = Pattern.new(1.5406, [30.0, 10.0, 30.0, 20.0])
-  expect pattern.lines.map(line => line.two_theta) == [10.0, 20.0, 30.0]
 }

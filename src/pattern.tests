@@ -1,8 +1,15 @@
+import ./crystals { pattern_of }
+
+test "positions are sorted, and a repeat is one line" {
+  pattern = pattern_of([30.0, 10.0, 30.0, 20.0])
+  expect pattern.lines.map(line => line.two_theta) == [10.0, 20.0, 30.0]
+}
+
 // Returns which intensities aren't weak.
 fn kept(intensities: [Intensity], percent: Percent) -> List<F64> {
   peaks =
     List.filled_by(intensities.size, i => Peak { two_theta: F64(i + 1), intensity: intensities[i] })
-  Pattern.of_peaks(1.5406, peaks).without_weak(percent).lines.map(line => F64(line.intensity))
+  Pattern.new(1.5406, peaks).without_weak(percent).lines.map(line => F64(line.intensity))
 }
 
 test "a peak is weak below the percentage of the highest, wherever that comes" {
@@ -48,7 +55,7 @@ test "rounding doesn't make a peak weak" {
 }
 
 test "a pattern's first lines are its lowest, and there may be fewer than were asked for" {
-  pattern = Pattern.new(1.5406, [30.0, 10.0, 20.0])
-  expect pattern.first_lines(2) == Pattern.new(1.5406, [10.0, 20.0])
+  pattern = pattern_of([30.0, 10.0, 20.0])
+  expect pattern.first_lines(2) == pattern_of([10.0, 20.0])
   expect pattern.first_lines(4) == pattern
 }

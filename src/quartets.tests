@@ -1,5 +1,5 @@
 import random
-import ./crystals { Crystal, copper, two_theta }
+import ./crystals { Crystal, copper, pattern_of, two_theta }
 
 fn trial_cells(pattern: Pattern, max_index: Size, max_edge: F64 = 30.0) -> List<Cell> {
   var cells = List<Cell>()
@@ -11,13 +11,13 @@ fn trial_cells(pattern: Pattern, max_index: Size, max_edge: F64 = 30.0) -> List<
 }
 
 fn lines_of(cell: Cell, indices: [(Size, Size, Int)]) -> Pattern {
-  Pattern.new(copper, indices.map(((h, k, l)) => two_theta(cell.form.q(Miller { h, k, l }))))
+  pattern_of(indices.map(((h, k, l)) => two_theta(cell.form.q(Miller { h, k, l }))))
 }
 
 const primitive = Crystal.new(:monoclinic_p, 6130, 7410, 9270).cell()
 
 test "quartets are every choice of four low lines, once each" {
-  pattern = Pattern.new(copper, [4.0, 1.0, 5.0, 2.0, 6.0, 3.0, 2.0])
+  pattern = pattern_of([4.0, 1.0, 5.0, 2.0, 6.0, 3.0, 2.0])
   expect all(pattern, 5).map(quartet => quartet.lines.map(line => "{line.two_theta}").join(""))
     == ["1234", "1235", "1245", "1345", "2345"]
   expect all(pattern, 7).size == 15

@@ -1,4 +1,4 @@
-import ./crystals { Crystal, Edge, copper }
+import ./crystals { Crystal, Edge, pattern_of }
 import ./lattice { Lattice }
 import ./pattern { TwoTheta }
 
@@ -34,7 +34,7 @@ test "a tie goes to the higher symmetry" {
 
 test "without a merit, silicon beats a cell that also covers its impurity" {
   silicon = Crystal.new(:cubic_f, 5431, 5431, 5431)
-  pattern = Pattern.new(copper, silicon.positions(11, 0.005) + [crystals.two_theta(5.0 / 29.496)])
+  pattern = pattern_of(silicon.positions(11, 0.005) + [crystals.two_theta(5.0 / 29.496)])
   right = Candidate.new(silicon.cell(), pattern, 0.03)
   larger = Candidate.new(Crystal.new(:cubic_p, 5431, 5431, 5431).cell(), pattern, 0.03)
   unrelated = Candidate.new(Crystal.new(:cubic_f, 4000, 4000, 4000).cell(), pattern, 0.03)
@@ -50,7 +50,8 @@ type FarPeaks = List<Farness> where 1 <= it.size <= 2
 
 // A synchrotron's wavelength leaves room for peaks far beyond a crystal's first lines.
 fn synchrotron_pattern(q_values: [F64]) -> Pattern {
-  Pattern.new(0.2, q_values.map(q => TwoTheta(2.0 * (0.1 * q.sqrt()).asin().to_degrees())))
+  angles = q_values.map(q => TwoTheta(2.0 * (0.1 * q.sqrt()).asin().to_degrees()))
+  pattern_of(angles, wavelength: 0.2)
 }
 
 test "peaks far beyond a crystal's lines take nothing from its cell's standing" (
@@ -84,7 +85,7 @@ test "a peak is only far if d falls by more than 1.5 times, in the highest quart
 test "a crystal's lines aren't taken for far peaks because of noise below them" {
   silicon = Crystal.new(:cubic_f, 5431, 5431, 5431)
   noise: List<TwoTheta> = List.filled_by(9, i => 5.0 + F64(i))
-  pattern = Pattern.new(copper, noise + silicon.positions(3, 0.005))
+  pattern = pattern_of(noise + silicon.positions(3, 0.005))
   right = Candidate.new(silicon.cell(), pattern, 0.03)
   doubled = Candidate.new(Crystal.new(:cubic_f, 10_862, 10_862, 10_862).cell(), pattern, 0.03)
   expect best([doubled, right], 1) == [right]

@@ -1,4 +1,4 @@
-import ./crystals { Crystal, Edge, copper }
+import ./crystals { Crystal, Edge, copper, pattern_of }
 import ./form { Form }
 import ./lattice { Lattice }
 import ./pattern { Pattern, TwoTheta }
@@ -19,13 +19,13 @@ test "even the last line pulls on the cell" {
   crystal = Crystal.new(:cubic_p, 8000, 8000, 8000)
   var positions = crystal.positions(45, 0.0)
   positions[44] += 0.02
-  lines = Pattern.new(copper, positions).lines
+  lines = pattern_of(positions).lines
   expect refine(crystal.cell(), lines, criteria) is some(cell) and cell.edges()[0] < 7.99999
 }
 
 test "an impurity is left unindexed, and doesn't move the cell" {
   crystal = Crystal.new(:cubic_p, 8000, 8000, 8000)
-  lines = Pattern.new(copper, crystal.positions(12, 0.0) + [11.2]).lines
+  lines = pattern_of(crystal.positions(12, 0.0) + [11.2]).lines
   cell = refine(crystal.cell(), lines, criteria) else panic("it refines")
   expect cell.edges()[0].is_near(8.0, 1e-9)
   expect lines.filter(line => not indexes(cell, line, 0.03)).map(line => line.two_theta) == [11.2]
@@ -33,7 +33,7 @@ test "an impurity is left unindexed, and doesn't move the cell" {
 
 test "a cell that matches no line is dropped" {
   cell = Crystal.new(:cubic_p, 8000, 8000, 8000).cell()
-  expect refine(cell, Pattern.new(copper, [5.0, 6.0, 7.0]).lines, criteria) is none
+  expect refine(cell, pattern_of([5.0, 6.0, 7.0]).lines, criteria) is none
 }
 
 test "a cell that refines past the longest edge is dropped" {
@@ -45,7 +45,7 @@ test "a cell that refines past the longest edge is dropped" {
 
 test "a line within the tolerance is indexed, even at an electron's small angles" {
   // These are the first lines of a cube with an 8 Å edge, and one that's 0.028° below the first.
-  pattern = Pattern.new(0.0251, [0.1518, 0.1798, 0.2542, 0.3114, 0.3595, 0.402, 0.4403])
+  pattern = pattern_of([0.1518, 0.1798, 0.2542, 0.3114, 0.3595, 0.402, 0.4403], wavelength: 0.0251)
   cube = Crystal.new(:cubic_p, 8000, 8000, 8000).cell()
   expect pattern.lines.all(line => indexes(cube, line, 0.03))
 }

@@ -165,7 +165,7 @@ pub fn Sample.pattern(self) -> Pattern {
     }
   }
 
-  pattern = Pattern.of_peaks(wavelength else fail Mistake.no_wavelength, peaks)
+  pattern = Pattern.new(wavelength else fail Mistake.no_wavelength, peaks)
   if pattern.lines.size > max_peaks { fail Mistake.too_many_peaks }
   if peaks.find_where(peak => has_too_small_d(peak, pattern.wavelength)) is some(at) {
     fail Mistake.d_too_small(line_numbers[at])

@@ -1,4 +1,4 @@
-import ./crystals { Crystal, Edge, copper, with_weak, triple_lattices }
+import ./crystals { Crystal, Edge, pattern_of, triple_lattices, with_weak }
 import ./pattern { TwoTheta }
 import ./search_helpers { CellCount, Strays, check_unexplained, settings, stray_angles }
 
@@ -16,7 +16,7 @@ test "the last line pulls on the cell, however many come before it" {
   crystal = Crystal.new(:cubic_p, 8000, 8000, 8000)
   var positions = crystal.positions(each(11, 21, 41), 0.0)
   positions[positions.size - 1] += 0.02
-  indexing = index(Pattern.new(copper, positions), settings(1, low_lines: 3))
+  indexing = index(pattern_of(positions), settings(1, low_lines: 3))
   expect 7.999 < indexing.cells[0].cell.edges()[0] < 7.99999
 }
 
@@ -28,7 +28,7 @@ test "a cell that takes one more low line, or a larger index, isn't found" {
 
   // Silicon's third line is 311.
   silicon = Crystal.new(:cubic_f, 5431, 5431, 5431)
-  pattern = Pattern.new(copper, [28.442, 47.303, 56.122])
+  pattern = pattern_of([28.442, 47.303, 56.122])
   bound = each(2, 3)
   cells = index(pattern, settings(bound, cell_count: 1)).cells
   expect cells[0].cell.is_same_as(silicon.cell()) == (bound == 3)
@@ -43,7 +43,7 @@ test "a short pattern gets cells, but no merit" {
 
 test "an impurity is unexplained, even beyond the twentieth line" {
   crystal = Crystal.new(:cubic_p, 8000, 8000, 8000)
-  pattern = Pattern.new(copper, crystal.positions(22, 0.005) + [26.0, 57.0])
+  pattern = pattern_of(crystal.positions(22, 0.005) + [26.0, 57.0])
   indexing = index(pattern, settings(1, cell_count: 1))
   expect indexing.cells[0].cell.is_same_as(crystal.cell())
   expect indexing.unexplained.map(line => line.two_theta) == [26.0, 57.0]
@@ -52,7 +52,7 @@ test "an impurity is unexplained, even beyond the twentieth line" {
 test "a line that only a lesser cell indexes isn't unexplained" {
   // The extra line is 720, which the centering rules out, and the primitive cube has.
   crystal = Crystal.new(:cubic_i, 8000, 8000, 8000)
-  pattern = Pattern.new(copper, crystal.positions(25, 0.005) + [crystals.two_theta(53.0 / 64.0)])
+  pattern = pattern_of(crystal.positions(25, 0.005) + [crystals.two_theta(53.0 / 64.0)])
   indexing = index(pattern, settings(2, cell_count: 20))
   expect not refine.indexes(indexing.cells[0].cell, pattern.lines[25], 0.03)
   expect indexing.unexplained.is_empty()
@@ -79,7 +79,7 @@ data Mixture {
 
 fn Mixture.pattern(self) -> Pattern {
   crystal = Crystal.new(@lattice, @edges[0], @edges[1], @edges[2])
-  Pattern.new(copper, crystal.positions(@line_count, 0.02) + stray_angles(@strays))
+  pattern_of(crystal.positions(@line_count, 0.02) + stray_angles(@strays))
 }
 
 fn Mixture.settings(self) -> Settings {
@@ -136,7 +136,7 @@ test "the first cell is the best of all the trials" (mixture: Mixture) {
 test "the last triple is tried too" {
   // Only the last three of the seven low lines are the crystal's.
   crystal = Crystal.new(:cubic_p, 4000, 4000, 4000)
-  pattern = Pattern.new(copper, crystal.positions(12, 0.005) + [11.3, 13.9, 16.1, 19.7])
+  pattern = pattern_of(crystal.positions(12, 0.005) + [11.3, 13.9, 16.1, 19.7])
   expect index(pattern, settings(1, low_lines: 7)).cells[0].cell.is_same_as(crystal.cell())
 }
 
@@ -149,13 +149,13 @@ test "the best cell outlasts the batches of a triple that gives many" {
 
 test "a calculated cube with a stray line is listed as cubic first" {
   crystal = Crystal.new(:cubic_i, 5741, 5741, 5741)
-  pattern = Pattern.new(copper, crystal.positions(22, 0.0) + [27.123])
+  pattern = pattern_of(crystal.positions(22, 0.0) + [27.123])
   expect index(pattern, settings(2, cell_count: 1)).cells[0].cell.lattice.system == :cubic
 }
 
 test "rounding error never puts a cell above an equally good one of higher symmetry" {
   crystal = Crystal.new(each(Lattice.all), each(5130, 7574), 8410, 9270)
-  pattern = Pattern.new(copper, crystal.positions(22, 0.0) + [27.123])
+  pattern = pattern_of(crystal.positions(22, 0.0) + [27.123])
   cells = index(pattern, settings(2, cell_count: 10)).cells
   for at in 1..cells.size {
     (above, below) = (cells[at - 1], cells[at])

@@ -1,5 +1,5 @@
 import random
-import ./crystals { Crystal, copper, two_theta }
+import ./crystals { Crystal, copper, pattern_of, two_theta }
 import ./pattern { TwoTheta }
 
 const criteria = Criteria { tolerance: 0.03, max_edge: 30.0 }
@@ -14,16 +14,16 @@ fn trial_cells(lattice: Lattice, pattern: Pattern, max_index: Size) -> List<Cell
 }
 
 test "triples are every choice of three low lines, once each" {
-  pattern = Pattern.new(copper, [40.0, 10.0, 50.0, 20.0, 30.0, 20.0])
+  pattern = pattern_of([40.0, 10.0, 50.0, 20.0, 30.0, 20.0])
   expect triples(pattern, 4).map(triple => triple.lines.map(line => line.two_theta))
     == [[10.0, 20.0, 30.0], [10.0, 20.0, 40.0], [10.0, 30.0, 40.0], [20.0, 30.0, 40.0]]
   expect triples(pattern, 7).size == 10
-  expect triples(Pattern.new(copper, [10.0, 10.0, 20.0]), 7).is_empty()
+  expect triples(pattern_of([10.0, 10.0, 20.0]), 7).is_empty()
 }
 
 test "the bound itself is tried, and nothing above it" {
   // These are silicon's 111, 220 and 311.
-  silicon = Pattern.new(copper, [28.442, 47.303, 56.122])
+  silicon = pattern_of([28.442, 47.303, 56.122])
   expect trial_cells(:cubic_f, silicon, 3).map(cell => cell.edges()[0].to_fixed(3)).has("5.431")
   expect trial_cells(:cubic_f, silicon, 2).is_empty()
 }
@@ -50,7 +50,7 @@ test "any three lines within the bound give their crystal's cell, if they fix it
 
   var fit = Fit.new(lattice.system)
   for i, angle in angles { fit.add(Line.new(copper, angle), indices[i]) }
-  pattern = Pattern.new(copper, angles)
+  pattern = pattern_of(angles)
   if pattern.lines.size < 3 or fit.solve() is none { return }
   expect trial_cells(lattice, pattern, 2).any(cell => cell.is_same_as(crystal.cell()))
 }
@@ -58,7 +58,7 @@ test "any three lines within the bound give their crystal's cell, if they fix it
 test "the largest indices are tried for each of the three lines" {
   crystal = Crystal.new(:orthorhombic_p, 6130, 7410, 9270)
   indices = [Miller { h: 3, k: 2, l: 3 }, Miller { h: 3, k: 3, l: 2 }, Miller { h: 3, k: 3, l: 3 }]
-  pattern = Pattern.new(copper, indices.map(index => two_theta(crystal.cell().form.q(index))))
+  pattern = pattern_of(indices.map(index => two_theta(crystal.cell().form.q(index))))
   expect trial_cells(:orthorhombic_p, pattern, 3).any(cell => cell.is_same_as(crystal.cell()))
 }
 
@@ -66,5 +66,5 @@ test "three lines that disagree give no trial" {
   moved = each(0..3)
   var positions: [TwoTheta; 3] = [28.442, 47.303, 56.122]
   positions[moved] += 0.08
-  expect trial_cells(:cubic_f, Pattern.new(copper, positions), 3).is_empty()
+  expect trial_cells(:cubic_f, pattern_of(positions), 3).is_empty()
 }
