@@ -6,8 +6,8 @@
 import smtp
 import ./pattern { Intensity, Line, Pattern, Peak, TwoTheta, Wavelength }
 
-// This is room for a million peaks, far more than can be searched. A detector's raw data, queued by
-// mistake, may not fit in memory, and would then end every run.
+// A larger file isn't read. A detector's raw data, queued by mistake, may not fit in memory, and
+// would then end every run.
 pub const max_file_bytes = 16 << 20
 
 // A file with more different positions is taken for a raw scan.
@@ -126,22 +126,28 @@ fn has_more_than_position(line: Str) -> Bool {
   not rest.is_empty() and parse_position(position) is not none
 }
 
-fn has_too_small_d(peak: Peak, wavelength: Wavelength) -> Bool {
-  Line.new(wavelength, peak.two_theta, peak.intensity).d_spacing() < min_d_spacing
-}
+data NumberedPeak { peak: Peak, line_number: Int }
 
-pub fn Sample.pattern(self) -> Pattern {
-  // A search's memory grows with the cube of its highest line's 1/d.
-  claim if succeeds {
-    every line in result.lines { not (line.d_spacing() < 0.2) }
+fn parse_peak(position: Str, rest: Str, needs_intensity: Bool, line_number: Int) -> NumberedPeak {
+  two_theta = parse_position(position) else fail Mistake.bad_position(line_number)
+  intensity: Intensity = if needs_intensity {
+    parse_intensity(rest) else fail Mistake.bad_intensity(line_number)
+  } else {
+    0.0
   }
 
-  // Its time, and the size of its report, grow with the number of lines.
-  claim if succeeds { result.lines.size <= 500 }
+  NumberedPeak { peak: Peak { two_theta, intensity }, line_number }
+}
 
-  lines = @text.lines()
+// What a file says, in its own order, before any limit is applied.
+data Measurement { wavelength: Wavelength, peaks: List<NumberedPeak> }
+
+fn parse_measurement(text: Str) -> Measurement {
+  lines = text.lines()
+
+  // If one peak has an intensity, they all need one, even those before it.
   needs_intensities = lines.any(has_more_than_position)
-  var wavelength: Wavelength? = none, peaks = List<Peak>(), line_numbers = List<Int>()
+  var wavelength: Wavelength? = none, peaks = List<NumberedPeak>()
   for index, line in lines {
     line_number = index + 1
     match parse_entry(line) {
@@ -151,24 +157,33 @@ pub fn Sample.pattern(self) -> Pattern {
         value = parse_wavelength(written) else fail Mistake.bad_wavelength(line_number)
         wavelength = value
       }
-      :peak(position, rest) => {
-        two_theta = parse_position(position) else fail Mistake.bad_position(line_number)
-        intensity: Intensity = if needs_intensities {
-          parse_intensity(rest) else fail Mistake.bad_intensity(line_number)
-        } else {
-          0.0
-        }
-
-        peaks.push(Peak { two_theta, intensity })
-        line_numbers.push(line_number)
-      }
+      :peak(position, rest) =>
+        peaks.push(parse_peak(position, rest, needs_intensities, line_number))
     }
   }
 
-  pattern = Pattern.new(wavelength else fail Mistake.no_wavelength, peaks)
+  Measurement { wavelength: wavelength else fail Mistake.no_wavelength, peaks }
+}
+
+fn has_too_small_d(peak: Peak, wavelength: Wavelength) -> Bool {
+  Line.new(wavelength, peak.two_theta, peak.intensity).d_spacing() < min_d_spacing
+}
+
+// Fails with the file's first mistake, or else with the first limit that it's beyond.
+pub fn Sample.pattern(self) -> Pattern {
+  // A search's memory grows with the cube of its highest line's 1/d.
+  claim if succeeds {
+    every line in result.lines { not (line.d_spacing() < 0.2) }
+  }
+
+  // Its time, and the size of its report, grow with the number of lines.
+  claim if succeeds { result.lines.size <= 500 }
+
+  Measurement { wavelength, peaks } = parse_measurement(@text)
+  pattern = Pattern.new(wavelength, peaks.map(each => each.peak))
   if pattern.lines.size > max_peaks { fail Mistake.too_many_peaks }
-  if peaks.find_where(peak => has_too_small_d(peak, pattern.wavelength)) is some(at) {
-    fail Mistake.d_too_small(line_numbers[at])
+  if peaks.first_where(each => has_too_small_d(each.peak, wavelength)) is some(first) {
+    fail Mistake.d_too_small(first.line_number)
   }
 
   pattern
