@@ -5,7 +5,8 @@ import unicode
 import ./analysis { Outcome }
 import ./draft { Draft, are_details, is_landmark, outline }
 import ./indexing { Indexing, Settings }
-import ./merit
+import ./merit { lines_needed }
+import ./monoclinic { required_lead }
 import ./pattern { Line, Pattern, Percent }
 import ./ranking { Candidate }
 import ./refine
@@ -122,8 +123,9 @@ fn weak_note(pattern: Pattern, percent: Percent) -> List<Text> {
   weak = pattern.weak_lines(percent)
   lowest = weak.first() else return []
   listed = "Set aside as weak: 2θ = {one_line(weak.map(angle_text).join(", "))}"
-  if not pattern.lines.first_items(merit.lines_needed).has(lowest) { return [listed] }
-  [listed, "Weak peaks in the first 20 lines still affect the ranking. Delete any noise."]
+  if not pattern.lines.first_items(lines_needed).has(lowest) { return [listed] }
+  note = "Weak peaks in the first {lines_needed} lines still affect the ranking. Delete any noise."
+  [listed, note]
 }
 
 fn indexing_lines(indexing: Indexing, settings: Settings) -> List<Text> {
@@ -152,8 +154,8 @@ fn add_pattern(edit draft: Draft, pattern: Pattern) {
 
   count = pattern.lines.size
   draft.add_details(["{count.with_noun("line", "lines")} at λ = {pattern.wavelength} Å"])
-  if count < merit.lines_needed {
-    note = "No merit: M20 needs {merit.lines_needed} lines, and this sample has {count}."
+  if count < lines_needed {
+    note = "No merit: M20 needs {lines_needed} lines, and this sample has {count}."
     prove signed_decimal(20) == "20"
     prove merit_note(count) == [note.bytes]
     prove is_landmark(note)
@@ -171,7 +173,7 @@ fn add_section(
 
   draft.add_line("Sample: {one_line(sample.name)}")
   pattern = sample.pattern() catch mistake {
-    draft.add_line("No merit: M20 needs 20 lines, from a file with no mistakes.")
+    draft.add_line("No merit: M20 needs {lines_needed} lines, from a file with no mistakes.")
     draft.add_details(outcome_lines(:not_indexed(mistake.message()), settings))
     return
   }
@@ -187,7 +189,8 @@ fn footer(settings: Settings) -> List<Text> {
   [
     "Cells are ranked by de Wolff's M20, and one below 10 is doubtful. Without",
     "a merit, they're ranked by how unlikely their matches are to be luck.",
-    "A monoclinic cell needs 20 lines, and 1.3 times any other system's M20.",
+    "A monoclinic cell needs {lines_needed} lines, "
+      + "and {required_lead} times any other system's M20.",
     "Triclinic cells aren't searched.",
     "Trials: the first {settings.low_lines} lines, with indices up to {settings.max_index}.",
     "Limits: edges up to {max_edge} Å, lines within {tolerance}° of 2θ.",

@@ -16,7 +16,7 @@ const shortlist_size = 100
 const extra_screening_lines = 5
 
 // A fourth parameter flatters M20, so a cell has to beat the other systems' by this factor.
-const required_lead = 1.3
+pub const required_lead = 1.3
 
 // Returns the trials that are worth refining. They're ranked as if the first lines that aren't weak
 // were the whole pattern: by luck, or by M20 once there are twenty, which takes `--low-lines 15`.
