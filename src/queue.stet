@@ -46,6 +46,14 @@ pub fn Queue.open(path: Path) -> Queue {
 
 fn is_hidden(name: Str) -> Bool { name.starts_with(".") }
 
+// A file that's too large to read can't be shown to be a copy, so it counts as different.
+fn Queue.has_same_bytes(self, one: Str, other: Str) -> Bool {
+  (@folder.read(one, max_file_bytes)
+      == @folder.read(other, max_file_bytes)) catch io.Error { reason: :too_large, .. } {
+    false
+  }
+}
+
 // Returns why the entry can't be taken yet, or none once it's been moved.
 fn Queue.take_entry(self, entry: io.Entry) -> Str? {
   // A sample is only removed if tonight already has the same bytes under its name.
@@ -72,9 +80,7 @@ fn Queue.take_entry(self, entry: io.Entry) -> Str? {
     return none
   }
 
-  if @folder.read(name, max_file_bytes) != @folder.read(target, max_file_bytes) {
-    return "tonight already has a sample of this name"
-  }
+  if not @has_same_bytes(name, target) { return "tonight already has a sample of this name" }
 
   // A power cut during a move can leave one sample under both names.
   @folder.remove(name)
@@ -106,7 +112,6 @@ pub fn Queue.gather(self, date: time.Date) -> List<Skipped> {
       match e.reason {
         :missing => continue  // Its owner has just taken it back.
         :denied => "permission denied"
-        :too_large => "tonight already has a sample of this name"
         else => fail e
       }
     }

@@ -91,7 +91,8 @@ test "a file may have 16 MiB, and a larger one is left for the manager" {
   io.make_folders("q/.gathering")
   io.copy_file("q/bo", "q/.gathering/bo")
   queue = Queue.open("q")
-  expect queue.gather(today()).map(skipped => skipped.path) == ["bo"]
+  expect queue.gather(today())
+    == [Skipped { path: "bo", reason: "tonight already has a sample of this name" }]
   expect unreported_names(queue) == ["ann"]
   expect queue.unreported("2027-03-01").skipped
     == [Skipped { path: "pending/2027-03-01/bo", reason: "it's over 16 MiB" }]
