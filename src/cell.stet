@@ -3,7 +3,7 @@ import ./form { Form, Miller }
 import ./lattice { Lattice }
 
 // Calculated lines this close, relative to their Q, differ only by rounding.
-pub const rounding = 1e-9
+const rounding = 1e-9
 
 // Cells are one solution if their edges agree this closely, relative to their length, and β does,
 // in degrees.
@@ -72,7 +72,11 @@ fn Cell.row_center(self, h: Size) -> F64 { -F64(h) * @form.hl / (2.0 * @form.ll)
 
 // The Q at a row's center. It rises with h and with k, even where the row's own lines don't.
 fn Cell.row_floor(self, h: Size, k: Size) -> F64 {
-  @form.q(Miller { h, k, l: 0 }) + F64(h) * @form.hl * @row_center(h) / 2.0
+  at_zero = @form.q(Miller { h, k, l: 0 })
+
+  // Only a slanted row has its center elsewhere, and finding that would slow every other search.
+  if @lattice.system is not :monoclinic { return at_zero }
+  at_zero + F64(h) * @form.hl * @row_center(h) / 2.0
 }
 
 // Returns the calculated line that's closest to `q`.
@@ -86,26 +90,24 @@ fn Cell.nearest_in_rows(self, q: F64) -> Reflection {
   var nearest = Reflection { index: first, q: @form.q(first) }
   var distance = (nearest.q - q).abs()
   var h = 0
-  while @form.q(Miller { h, k: 0, l: 0 }) < q + distance {
+  while @row_floor(h, 0) < q + distance {
     var k = 0
     while k <= h or not @lattice.has_equal_a_and_b() {
-      row_start = @form.q(Miller { h, k, l: 0 })
-      if row_start >= q + distance { break }
+      floor = @row_floor(h, k)
+      if floor >= q + distance { break }
+      below = (max(q - floor, 0.0) / @form.ll).sqrt().to_int() else panic("l is finite")
 
-      // At a far peak, few rows come closer on either side of q.
-      below = (max(q - row_start, 0.0) / @form.ll).sqrt().to_int() else panic("l is finite")
-      if [below, below + 1].all(l => (row_start + @form.ll * F64(l * l) - q).abs() >= distance) {
-        k += 1
-        continue
-      }
-
-      // A row that has any lines has one in every three values of l, apart from 000.
-      for l in max(below - 2, 0)..=below + 3 {
-        index = Miller { h, k, l }
-        calculated = row_start + @form.ll * F64(l * l)
-        if (calculated - q).abs() < distance and @lattice.allows(index) {
-          nearest = Reflection { index, q: calculated }
-          distance = (calculated - q).abs()
+      // No line of the row is closer than these two, on either side of q. Trying them first saves
+      // time at a far peak, where there are many rows and few come closer.
+      if [below, below + 1].any(l => (floor + @form.ll * F64(l * l) - q).abs() < distance) {
+        // A row that has any lines has one in every three values of l, apart from 000.
+        for l in max(below - 2, 0)..=below + 3 {
+          index = Miller { h, k, l }
+          calculated = floor + @form.ll * F64(l * l)
+          if (calculated - q).abs() < distance and @lattice.allows(index) {
+            nearest = Reflection { index, q: calculated }
+            distance = (calculated - q).abs()
+          }
         }
       }
 

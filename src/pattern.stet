@@ -60,7 +60,7 @@ pub type Pattern { pub readonly wavelength: Wavelength, pub readonly lines: List
   }
 
 // The peaks may come in any order. A position that's repeated is a single line.
-pub fn Pattern.new(wavelength: Wavelength, peaks: [Peak]) -> Pattern {
+pub fn Pattern.new(wavelength: Wavelength, take peaks: List<Peak>) -> Pattern {
   // No peak is lost, and none is made up. A line has the highest intensity at its position.
   claim every peak in peaks {
     any line in result.lines {
@@ -74,8 +74,9 @@ pub fn Pattern.new(wavelength: Wavelength, peaks: [Peak]) -> Pattern {
     }
   }
 
-  var lines = List<Line>()
-  sorted = peaks.sorted_by(peak => (peak.two_theta, -peak.intensity))
+  // A raw scan has millions of peaks, so they're sorted in place.
+  var sorted = peaks, lines = List<Line>()
+  sorted.sort_by(peak => (peak.two_theta, -peak.intensity))
   for at, peak in sorted {
     invariant every done in 0..at {
       any line in lines {
