@@ -173,7 +173,10 @@ fn add_section(
 
   draft.add_line("Sample: {one_line(sample.name)}")
   pattern = sample.pattern() catch mistake {
-    draft.add_line("No merit: M20 needs {lines_needed} lines, from a file with no mistakes.")
+    note = "No merit: M20 needs {lines_needed} lines, from a file with no mistakes."
+    prove signed_decimal(20) == "20"
+    prove note == "No merit: M20 needs 20 lines, from a file with no mistakes."
+    draft.add_line(note)
     draft.add_details(outcome_lines(:not_indexed(mistake.message()), settings))
     return
   }
