@@ -48,4 +48,4 @@
 - An impurity among the first twenty lines counts in M20, at its distance from the nearest calculated line.
 - N20 counts the different lines that the centering allows, up to the twentieth observed line or the calculated line nearest to it, whichever is higher. Lines whose Q agree to a billionth are one. Glide planes and screw axes aren't considered.
 - A perfect fit has a large but finite M20, since the mean discrepancy counts as at least Q20 / 10⁷.
-- Each of a sample's two searches may take `--time-limit`, an hour of CPU time by default, and the manager is warned if one is stopped. If that's the first, the sample is reported as not indexed, and isn't tried again once that report has gone. If it's the monoclinic search, which comes second, the sample keeps its other cells, and its section says so.
+- Each of a sample's two searches may take `--time-limit`, an hour of CPU time by default. If the first is stopped, the sample is reported as not indexed, and isn't tried again once that report has gone. If the monoclinic search, which comes second, is stopped, the sample keeps its other cells.
