@@ -1,7 +1,7 @@
 import ./crystals { Crystal, Edge, copper, pattern_of }
 import ./form { Form }
 import ./lattice { Lattice }
-import ./pattern { Pattern, TwoTheta }
+import ./pattern { TwoTheta }
 
 const criteria = Criteria { tolerance: 0.03, max_edge: 30.0 }
 
